@@ -1,0 +1,65 @@
+// Where everything is, and so which links are open in any beat to come.
+import ./fleet { Node, Role, node_count }
+import ./orbits { Beat, Orbit }
+
+// No radio reaches farther than this many kilometers.
+pub const radio_range = 10_500
+
+// A satellite that's retiring is sent no more tiles, and only hands on those that it has.
+pub data Body { orbit: Orbit, is_retiring: Bool = false }
+
+pub type Sky { bodies: List<Body?> } where bodies.size == node_count
+
+pub fn Sky.new() -> Sky { Sky { bodies: List.filled(node_count, none) } }
+
+pub fn Sky.has(self, node: Node) -> Bool { @bodies[node] is not none }
+
+pub fn Sky.orbit(self, node: Node) -> Orbit? { @bodies[node]?.orbit }
+
+pub fn Sky.is_retiring(self, node: Node) -> Bool { @bodies[node]?.is_retiring == true }
+
+// Every node that's there, with its orbit.
+pub fn Sky.placed(self) -> List<(Node, Orbit)> {
+  var found = List<(Node, Orbit)>()
+  for node in 0..node_count {
+    if @orbit(node) is some(orbit) { found.push((node, orbit)) }
+  }
+
+  found
+}
+
+// The first node of this role that isn't in use.
+pub fn Sky.spare(self, role: Role) -> Node? {
+  fleet.with_role(role).first_where(node => not @has(node))
+}
+
+// Adds the node, or moves it if it's already there.
+pub fn Sky.place(edit self, node: Node, orbit: Orbit) {
+  @bodies[node] = Body { orbit, is_retiring: @is_retiring(node) }
+}
+
+pub fn Sky.retire(edit self, node: Node) {
+  if edit @bodies[node] is some(body) { body.is_retiring = true }
+}
+
+pub fn Sky.remove(edit self, node: Node) { @bodies[node] = none }
+
+// Whether a beam can join two nodes for the whole of a beat.
+pub fn Sky.is_open(self, a: Node, b: Node, beat: Beat) -> Bool {
+  claim if result { @stay_in_sight(a, b, beat) }
+
+  first = @orbit(a) else return false
+  second = @orbit(b) else return false
+  a != b
+    and orbits.stay_in_sight(first, second, beat)
+    and orbits.stay_in_range(first, second, beat, radio_range)
+}
+
+// Both nodes are there, and the planet isn't between them at any moment of the beat.
+pub spec fn Sky.stay_in_sight(self, a: Node, b: Node, beat: Beat) -> Bool {
+  first = @orbit(a) else return false
+  second = @orbit(b) else return false
+  every part in 0..=orbits.moments_per_beat {
+    orbits.is_in_sight(first, second, beat * orbits.moments_per_beat + part)
+  }
+}
