@@ -1,0 +1,138 @@
+// The tiles that are in the sky, and what's booked for them. Other modules can only change a
+// Network through its methods, so its rules hold whatever they do.
+import ./fleet { Node }
+import ./orbits { Beat, last_beat }
+import ./sky { Sky }
+import ./tiles { Tile }
+
+part proofs/network
+
+// A route can take this many beats at most.
+pub const lookahead = 150
+
+// A beat that has a whole route's worth of others after it.
+pub type Present = Int where 0 <= it <= last_beat - lookahead - 3
+
+pub type Network {
+  pub readonly sky: Sky,
+  pub readonly now: Present = 0,
+  pub readonly tiles: List<Tile> = [],
+  pub readonly taken: Size = 0,
+  pub readonly landed: Size = 0,
+}
+  // Every hop that's booked uses a link that's open, so no beam passes through the planet.
+  claim every tile in @tiles {
+    every beat in @now..last_beat { keeps_to_timetable(tile, @sky, beat) }
+  }
+  // No link carries two tiles at once.
+  claim every a: Node, b: Node {
+    every beat in @now..last_beat { traffic(@tiles, a, b, beat) <= 1 }
+  }
+  // No satellite holds more tiles than it has memory for.
+  claim every node: Node {
+    every beat in @now..last_beat {
+      fleet.is_station(node) or load(@tiles, node, beat) <= fleet.memory(node)
+    }
+  }
+  // Every tile that was taken has landed, or is aboard a satellite that's in the sky.
+  claim @taken == @landed + @tiles.size
+  claim every tile in @tiles {
+    @sky.has(tile.holder(@now)) and not fleet.is_station(tile.holder(@now))
+  }
+  claim every tile in @tiles {
+    0 <= tile.starts <= @now and tile.ends() <= @now + 1 + lookahead
+  }
+
+pub fn Network.new(sky: Sky) -> Network { Network { sky } }
+
+pub fn keeps_to_timetable(tile: Tile, sky: Sky, beat: Beat) -> Bool {
+  not tile.is_hopping(beat) or sky.is_open(tile.holder(beat), tile.holder(beat + 1), beat)
+}
+
+// How many tiles take up a node's memory during a beat.
+pub fn load(tiles: [Tile], node: Node, beat: Beat) -> Int {
+  tiles.count(tile => tile.occupies(node, beat))
+}
+
+// How many tiles are on the link between two nodes during a beat.
+pub fn traffic(tiles: [Tile], a: Node, b: Node, beat: Beat) -> Int {
+  tiles.count(tile => tile.crosses(a, b, beat))
+}
+
+pub fn Network.has_room(self, node: Node, beat: Beat) -> Bool {
+  fleet.is_station(node) or load(@tiles, node, beat) < fleet.memory(node)
+}
+
+// ## Taking a picture
+
+// A new tile may have to wait for any length of time, so it needs room in every beat to come.
+pub fn Network.can_capture(self, camera: Node) -> Bool {
+  if not @sky.has(camera) or @sky.is_retiring(camera) or fleet.is_station(camera) { return false }
+  for beat in @now..@now + lookahead + 2 {
+    if not @has_room(camera, beat) { return false }
+  }
+
+  true
+}
+
+// Puts a new tile aboard a satellite, unless there's no room for it.
+pub fn Network.capture(edit self, camera: Node) -> Bool {
+  claim result == old @can_capture(camera)
+  claim if result {
+    @tiles == old @tiles + [Tile.parked(old @taken, camera, @now)]
+  }
+
+  claim if not result { identical(self, old self) }
+
+  if not @can_capture(camera) { return false }
+  proof load_settles(@tiles, camera, @now + 1 + lookahead)
+  @tiles.push(Tile.parked(@taken, camera, @now))
+  @taken += 1
+  true
+}
+
+// ## Time
+
+// Ends the beat, which completes its hops, and returns the tiles that have reached the ground.
+pub fn Network.advance(edit self) -> List<Tile> {
+  claim @now == old @now + 1
+  claim result == (old @tiles).filter(tile => fleet.is_station(tile.holder(@now)))
+  claim @tiles == (old @tiles).filter(tile => not fleet.is_station(tile.holder(@now)))
+
+  next = @now + 1
+  proof landing_frees(@tiles, next)
+  proof lands_or_stays(@tiles, next)
+  arrived = @tiles.filter(tile => fleet.is_station(tile.holder(next)))
+  @tiles = @tiles.filter(tile => not fleet.is_station(tile.holder(next)))
+  @landed += arrived.size
+  @now = next
+  arrived
+}
+
+// ## Changing the sky
+
+// Moves to another sky, unless that would leave out a satellite that has a tile. The old timetable
+// is void, so all bookings are canceled. A hop that's under way goes on if its link is still open,
+// and otherwise its tile is still with the sender.
+pub fn Network.rearrange(edit self, sky: Sky) -> Bool {
+  claim result == every tile in old @tiles { sky.has(tile.holder(@now)) }
+  claim if result { identical(@sky, sky) } else { identical(self, old self) }
+  claim @tiles.size == old @tiles.size
+  claim every i, tile in old @tiles {
+    @tiles[i].id == tile.id and @tiles[i].holder(@now) == tile.holder(@now)
+  }
+
+  now = @now
+  if not @tiles.all(tile => sky.has(tile.holder(now))) { return false }
+  kept = @tiles.map(tile => canceled(tile, sky, now))
+  proof canceling_frees(kept, @tiles, sky, now)
+  @tiles = kept
+  @sky = sky
+  true
+}
+
+fn canceled(tile: Tile, sky: Sky, now: Beat) -> Tile {
+  (sender, receiver) = (tile.holder(now), tile.holder(now + 1))
+  if not sky.is_open(sender, receiver, now) { return Tile.parked(tile.id, sender, now) }
+  Tile { id: tile.id, starts: now, stops: [sender, receiver] }
+}
