@@ -2,6 +2,7 @@
 // Network through its methods, so its rules hold whatever they do.
 import ./fleet { Node }
 import ./orbits { Beat, last_beat }
+import ./routing
 import ./sky { Sky }
 import ./tiles { Tile }
 
@@ -63,6 +64,10 @@ pub fn Network.has_room(self, node: Node, beat: Beat) -> Bool {
   fleet.is_station(node) or load(@tiles, node, beat) < fleet.memory(node)
 }
 
+pub fn Network.can_send(self, from: Node, to: Node, beat: Beat) -> Bool {
+  @sky.is_open(from, to, beat) and not @sky.is_retiring(to) and traffic(@tiles, from, to, beat) == 0
+}
+
 // ## Taking a picture
 
 // A new tile may have to wait for any length of time, so it needs room in every beat to come.
@@ -88,6 +93,37 @@ pub fn Network.capture(edit self, camera: Node) -> Bool {
   proof load_settles(@tiles, camera, @now + 1 + lookahead)
   @tiles.push(Tile.parked(@taken, camera, @now))
   @taken += 1
+  true
+}
+
+// ## Booking
+
+// Whether a tile is left aboard a satellite after this beat, with nothing booked.
+pub fn Network.is_waiting(self, tile: Tile) -> Bool {
+  tile.ends() <= @now + 1 and not tile.has_route()
+}
+
+// Books a waiting tile on the earliest route that has room, if there is one. The route begins with
+// the next beat, and a hop that's under way in this one goes on.
+pub fn Network.book(edit self, index: Size) -> Bool {
+  require index < @tiles.size and @is_waiting(@tiles[index])
+  spec before = old @tiles[index]
+  claim result == @tiles[index].has_route()
+  claim every other: List<Node> {
+    if routing.is_route(old self, before.holder(@now + 1), other) {
+      result and @tiles[index].ends() <= @now + other.size
+    }
+  }
+
+  claim @tiles[index].id == before.id and @tiles[index].holder(@now) == before.holder(@now)
+  claim @tiles == (old @tiles).with_item_at(index, @tiles[index])
+
+  tile = @tiles[index]
+  route = routing.earliest_route(self, tile.holder(@now + 1)) else return false
+  spec found = route
+  booked = Tile { id: tile.id, starts: @now, stops: [tile.holder(@now)] + route }
+  proof booking_fits(self, index, found, booked)
+  @tiles[index] = booked
   true
 }
 

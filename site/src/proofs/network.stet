@@ -80,3 +80,52 @@ proof fn load_settles(tiles: [Tile], node: Node, settled: Beat) {
     count_same(tiles, tile => tile.occupies(node, beat), tile => tile.occupies(node, settled))
   }
 }
+
+// A route that was found with room overbooks nothing.
+proof fn booking_fits(network: Network, index: Size, route: [Node], booked: Tile) {
+  require index < network.tiles.size and network.is_waiting(network.tiles[index])
+  require routing.is_route(network, network.tiles[index].holder(network.now + 1), route)
+  require booked.starts == network.now
+  require booked.stops == [network.tiles[index].holder(network.now)] + route
+
+  spec tiles = network.tiles.with_item_at(index, booked)
+  claim every beat in network.now..last_beat { keeps_to_timetable(booked, network.sky, beat) } by {
+    step_fits(network, network.tiles[index], route, booked, beat)
+  }
+
+  claim every a: Node, b: Node, beat: Beat {
+    if network.now <= beat < last_beat { traffic(tiles, a, b, beat) <= 1 }
+  } by {
+    step_fits(network, network.tiles[index], route, booked, beat)
+    count_with(network.tiles, index, booked, tile => tile.crosses(a, b, beat))
+    count_same(network.tiles, tile => tile.crosses(a, b, beat), tile => tile.crosses(b, a, beat))
+  }
+
+  claim every node: Node, beat: Beat {
+    if network.now <= beat < last_beat and not fleet.is_station(node) {
+      load(tiles, node, beat) <= fleet.memory(node)
+    }
+  } by {
+    step_fits(network, network.tiles[index], route, booked, beat)
+    count_with(network.tiles, index, booked, tile => tile.occupies(node, beat))
+  }
+}
+
+// In each beat, the booked tile does as it would have done, takes a step that has room, or has
+// already landed.
+proof fn step_fits(network: Network, tile: Tile, route: [Node], booked: Tile, beat: Beat) {
+  require network.now <= beat and tile.ends() <= network.now + 1
+  require routing.is_route(network, tile.holder(network.now + 1), route)
+  require booked.starts == network.now and booked.stops == [tile.holder(network.now)] + route
+
+  spec from = booked.holder(beat)
+  spec to = booked.holder(beat + 1)
+  spec origin = tile.holder(network.now + 1)
+  claim if beat == network.now {
+    from == tile.holder(beat) and to == origin
+  } else {
+    tile.holder(beat) == origin
+      and (routing.can_step(network, origin, from, to, beat)
+        or (from == to and fleet.is_station(to)))
+  }
+}

@@ -1,0 +1,133 @@
+// Finding the earliest way down. The search spreads out a beat at a time, and keeps one way of
+// reaching each node, so the first station that it touches is the earliest that there is.
+import ./fleet { Node, node_count }
+import ./network { Network, lookahead }
+import ./orbits { Beat }
+
+// Whether a tile that's parked at `origin` can go from one node to another in this beat, or wait if
+// they're the same. It needs no new room at `origin`, where it already has a place for good.
+pub fn can_step(network: Network, origin: Node, from: Node, to: Node, beat: Beat) -> Bool {
+  not fleet.is_station(from)
+    and (from == to or network.can_send(from, to, beat))
+    and (to == origin or network.has_room(to, beat))
+    and (from == origin or network.has_room(from, beat))
+}
+
+// `stops` begins at `origin` in the next beat, and has room for each of its steps.
+pub spec fn is_path(network: Network, origin: Node, stops: [Node]) -> Bool {
+  1 <= stops.size <= lookahead + 1 and stops[0] == origin and every k in 1..stops.size {
+    can_step(network, origin, stops[k - 1], stops[k], network.now + k)
+  }
+}
+
+pub spec fn is_route(network: Network, origin: Node, stops: [Node]) -> Bool {
+  is_path(network, origin, stops) and fleet.is_station(stops[stops.size - 1])
+}
+
+// A path that the search is still extending.
+data Draft { stops: List<Node>, hops: Size } where stops.size > 0
+
+fn Draft.end(self) -> Node { @stops[@stops.size - 1] }
+
+fn Draft.hops_to(self, node: Node) -> Int { @hops + Int(@end() != node) }
+
+pub fn earliest_route(network: Network, origin: Node) -> List<Node>? {
+  claim if result is some(stops) { is_route(network, origin, stops) }
+  claim every other: List<Node> {
+    if is_route(network, origin, other) { result is some(stops) and stops.size <= other.size }
+  }
+
+  var drafts: List<Draft> = [Draft { stops: [origin], hops: 0 }]
+  for steps in 0..lookahead + 1 {
+    invariant every draft in drafts {
+      draft.stops.size == steps + 1 and (steps > lookahead or is_path(network, origin, draft.stops))
+    }
+
+    invariant every other: List<Node> {
+      if is_path(network, origin, other) and other.size > steps { reaches(drafts, other[steps]) }
+    }
+
+    invariant every other: List<Node> {
+      if is_route(network, origin, other) { other.size > steps }
+    }
+
+    landed = drafts.filter(draft => fleet.is_station(draft.end()))
+    if landed.min_by(draft => draft.hops) is some(best) { return best.stops }
+    drafts = spread(network, origin, drafts, network.now + 1 + steps)
+  }
+
+  none
+}
+
+spec fn reaches(drafts: [Draft], node: Node) -> Bool {
+  any draft in drafts { draft.end() == node }
+}
+
+// One draft for each node that the tile could be at when this beat ends.
+fn spread(network: Network, origin: Node, drafts: [Draft], beat: Beat) -> List<Draft> {
+  claim every longer in result { extends_one(network, origin, drafts, longer, beat) }
+  claim every draft in drafts {
+    every to in 0..node_count {
+      if can_step(network, origin, draft.end(), to, beat) { reaches(result, to) }
+    }
+  }
+
+  var extended = List<Draft>()
+  for to in 0..node_count {
+    invariant every longer in extended { extends_one(network, origin, drafts, longer, beat) }
+    invariant every draft in drafts {
+      every done in 0..to {
+        if can_step(network, origin, draft.end(), done, beat) { reaches(extended, done) }
+      }
+    }
+
+    if best_way(network, origin, drafts, to, beat) is some(index) {
+      draft = drafts[index]
+      extended.push(Draft { stops: draft.stops + [to], hops: draft.hops_to(to) })
+    }
+  }
+
+  extended
+}
+
+spec fn extends_one(
+  network: Network,
+  origin: Node,
+  drafts: [Draft],
+  longer: Draft,
+  beat: Beat,
+) -> Bool {
+  any draft in drafts {
+    longer.stops == draft.stops + [longer.end()]
+      and can_step(network, origin, draft.end(), longer.end(), beat)
+  }
+}
+
+// Which draft can go on to `to` with the fewest hops, so that a tile doesn't wander while it waits.
+fn best_way(network: Network, origin: Node, drafts: [Draft], to: Node, beat: Beat) -> Int? {
+  claim if result is some(index) {
+    0 <= index < drafts.size and can_step(network, origin, drafts[index].end(), to, beat)
+  } else {
+    every draft in drafts { not can_step(network, origin, draft.end(), to, beat) }
+  }
+
+  var best: Int? = none
+  for index, draft in drafts {
+    invariant if best is some(chosen) {
+      0 <= chosen < drafts.size and can_step(network, origin, drafts[chosen].end(), to, beat)
+    } else {
+      every earlier in drafts[..index] { not can_step(network, origin, earlier.end(), to, beat) }
+    }
+
+    if best is some(chosen) and not draft.is_better(drafts[chosen], to) { continue }
+    if can_step(network, origin, draft.end(), to, beat) { best = index }
+  }
+
+  best
+}
+
+// In a tie, the draft that's already there wins. So a tile hops as early as it can, which frees its
+// camera for the next picture.
+fn Draft.is_better(self, other: Draft, to: Node) -> Bool {
+  (@hops_to(to), @end() != to) < (other.hops_to(to), other.end() != to)
+}

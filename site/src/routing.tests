@@ -1,0 +1,130 @@
+import ./orbits { Orbit, degree }
+import ./sky { Sky }
+import ./tiles { Tile }
+
+const camera = 0
+const ferry = 6
+const station = 26
+
+fn circling(radius: orbits.OrbitRadius, degrees: Int, is_clockwise: Bool = true) -> Orbit {
+  Orbit.circling(radius, degrees * degree, 0, is_clockwise)
+}
+
+// A camera starts on the far side of the planet from a station.
+fn far_camera() -> Sky {
+  var sky = Sky()
+  sky.place(camera, circling(14_000, 180))
+  sky.place(station, Orbit.grounded(0, 0))
+  sky
+}
+
+// The same, with a low relay that passes under the camera and then goes round to the station.
+fn with_ferry() -> Sky {
+  var sky = far_camera()
+  sky.place(ferry, circling(7500, 180))
+  sky
+}
+
+fn booked(sky: Sky, count: Int) -> Network {
+  var network = Network(sky)
+  for index in 0..count {
+    expect network.capture(camera)
+    expect network.book(index)
+  }
+
+  network
+}
+
+fn hop_beats(tile: Tile) -> List<Int> {
+  List.filled_by(tile.ends(), beat => beat).filter(beat => tile.is_hopping(beat))
+}
+
+test "with no relay, a tile waits until its camera is over the station" {
+  // The camera gains 1.116 degrees a beat, and is in range within 43.6 degrees.
+  expect hop_beats(booked(far_camera(), 1).tiles[0]) == [123]
+}
+
+test "a tile takes a ride on a relay if that gets it down sooner" {
+  // The relay gains 4.334 degrees a beat, and is in sight within 30.9 degrees.
+  tile = booked(with_ferry(), 1).tiles[0]
+  expect hop_beats(tile) == [1, 35]
+  expect tile.holder(20) == ferry and tile.holder(36) == station
+}
+
+test "tiles take turns on a link, and those that don't fit aboard wait for the next ride" {
+  tiles = booked(with_ferry(), 5).tiles
+  expect tiles[..4].map(hop_beats) == [[1, 35], [2, 36], [3, 37], [4, 38]]
+  expect tiles[4].ends() > 100
+}
+
+test "there's no route if there's no station" {
+  var sky = with_ferry()
+  sky.remove(station)
+  expect earliest_route(Network(sky), camera) is none
+}
+
+test "a retiring relay is sent nothing" {
+  var sky = with_ferry()
+  sky.retire(ferry)
+  expect not booked(sky, 1).tiles[0].stops.has(ferry)
+}
+
+test "a beam that's cut leaves its tile with the sender, and one that isn't goes on" {
+  for (degrees, holder) in [(185, ferry), (0, camera)] {
+    var network = booked(with_ferry(), 1), sky = with_ferry()
+    _ = network.advance()
+    expect network.tiles[0].is_hopping(network.now)
+    sky.place(ferry, circling(7500, degrees))
+    expect network.rearrange(sky)
+    _ = network.advance()
+    expect network.tiles.map(tile => tile.holder(network.now)) == [holder]
+  }
+}
+
+// ## A slow model
+
+const model_depth = 5
+
+// Whether the other tiles leave room for a step. This counts for itself, and not by the network.
+fn fits(sky: Sky, others: [Tile], from: Node, to: Node, beat: Beat) -> Bool {
+  ends = others.map(tile => [tile.holder(beat), tile.holder(beat + 1)])
+  for node in [from, to] {
+    aboard = ends.count(pair => pair.has(node))
+    if node != station and aboard + 1 > fleet.memory(node) { return false }
+  }
+
+  from == to
+    or (sky.is_open(from, to, beat) and not ends.any(pair => pair.has(from) and pair.has(to)))
+}
+
+// Tries every way of spending the next few beats, and returns the earliest arrival.
+fn arrival_by_trying(sky: Sky, others: [Tile], at: Node, beat: Beat) -> Int? {
+  if at == station { return beat }
+  if beat > model_depth { return none }
+  sky.placed()
+    .filter(((to, _)) => fits(sky, others, at, to, beat))
+    .filter_map(((to, _)) => arrival_by_trying(sky, others, to, beat + 1))
+    .min()
+}
+
+type Degrees = Int where 0 <= it <= 110
+
+test "each tile arrives as early as trying every route would get it there" (
+  relays: [(orbits.OrbitRadius, Degrees, Bool); 3],
+  start: Degrees,
+) {
+  var sky = Sky()
+  sky.place(station, Orbit.grounded(0, 0))
+  sky.place(camera, circling(9000, start, false))
+  for k, (radius, degrees, is_clockwise) in relays {
+    sky.place(ferry + k, circling(radius, degrees, is_clockwise))
+  }
+
+  var network = Network(sky)
+  for index in 0..8 {
+    expected = arrival_by_trying(sky, network.tiles, camera, 1)
+    expect network.capture(camera)
+    arrival = if network.book(index) { network.tiles[index].ends() } else { 999 }
+    expect if expected is some(beat) { arrival == beat } else { arrival > model_depth + 1 }
+  }
+}
