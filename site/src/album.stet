@@ -1,0 +1,92 @@
+// The sunsets that are being gathered on the ground, and the story of each of their tiles.
+import random
+import ./fleet { Node }
+import ./orbits { Beat, Orbit }
+
+pub const columns = 40
+pub const rows = 6
+pub const tiles_per_sunset = columns * rows
+
+// A finished panorama stays on show for this many beats.
+const admiring_beats = 22
+
+// A hop that was completed. It keeps the two orbits, since they may be moved afterward.
+pub data Hop { tile: Size, beat: Beat, from: Node, to: Node, from_orbit: Orbit, to_orbit: Orbit }
+
+// A tile's place in a panorama, counted from the top left.
+pub data Cell { sunset: Int, column: Int, row: Int }
+
+pub data Journey {
+  tile: Size,
+  cell: Cell,
+  camera: Node,
+  taken: Beat,
+  hops: List<Hop> = [],
+  landed: Beat? = none,
+}
+
+// `sunset` is the panorama on show. `journeys` has its tiles, and then those of the next, in the
+// order of their ids.
+pub type Album {
+  pub readonly sunset: Int = 0,
+  pub readonly journeys: List<Journey> = [],
+  pub readonly finished: Beat? = none,
+}
+
+pub fn Album.new() -> Album { Album {} }
+
+// The cameras work outward from the middle, with some scatter.
+const shooting_order: List<Int> = scattered_from_middle()
+
+fn scattered_from_middle() -> List<Int> {
+  var dice = random.new(7)
+  keys = List.filled_by(
+    tiles_per_sunset,
+    place => (place % columns * 2 + 1 - columns).abs() + dice.below(16),
+  )
+  List.filled_by(tiles_per_sunset, place => place).sorted_by(place => keys[place])
+}
+
+pub fn cell_of(tile: Size) -> Cell {
+  place = shooting_order[tile % tiles_per_sunset]
+  Cell { sunset: tile / tiles_per_sunset, column: place % columns, row: place / columns }
+}
+
+fn Album.index_of(self, tile: Size) -> Int { tile - @sunset * tiles_per_sunset }
+
+pub fn Album.journey(self, tile: Size) -> read Journey? { @journeys.get(@index_of(tile)) }
+
+// The tiles of the panorama on show that have been taken so far.
+pub fn Album.on_show(self) -> [Journey] { @journeys[..min(@journeys.size, tiles_per_sunset)] }
+
+pub fn Album.landed_count(self) -> Int { @on_show().count(journey => journey.landed is not none) }
+
+// The cameras may start on the next sunset, but no farther ahead than that.
+pub fn Album.wants_tiles(self) -> Bool { @journeys.size < 2 * tiles_per_sunset }
+
+pub fn Album.note_capture(edit self, tile: Size, camera: Node, beat: Beat) {
+  require @index_of(tile) == @journeys.size
+
+  @journeys.push(Journey { tile, cell: cell_of(tile), camera, taken: beat })
+}
+
+pub fn Album.note_hop(edit self, hop: Hop) { @journeys[@index_of(hop.tile)].hops.push(hop) }
+
+pub fn Album.note_landing(edit self, tile: Size, beat: Beat) {
+  @journeys[@index_of(tile)].landed = beat
+  if @finished is none and @landed_count() == tiles_per_sunset { @finished = beat }
+}
+
+// Moves on to the next sunset, once this one has been finished for a while.
+pub fn Album.turn_page(edit self, now: Beat) {
+  finished = @finished else return
+  if now < finished + admiring_beats { return }
+  @journeys.remove_range(0, tiles_per_sunset)
+  @sunset += 1
+  @finished = if @landed_count() == tiles_per_sunset { now } else { none }
+}
+
+// How many beats a tile spent waiting aboard, apart from the one in which it was taken.
+pub fn Journey.beats_waited(self, now: Beat) -> Int {
+  max((@landed else now) - @taken - 1 - @hops.size, 0)
+}
