@@ -3,8 +3,8 @@ import random
 import ./fleet { Node }
 import ./orbits { Beat, Orbit }
 
-pub const columns = 40
-pub const rows = 6
+pub const columns = 48
+pub const rows = 8
 pub const tiles_per_sunset = columns * rows
 
 // A finished panorama stays on show for this many beats.
