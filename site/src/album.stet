@@ -8,7 +8,7 @@ pub const rows = 8
 pub const tiles_per_sunset = columns * rows
 
 // A finished panorama stays on show for this many beats.
-const admiring_beats = 22
+pub const admiring_beats = 22
 
 // A hop that was completed. It keeps the two orbits, since they may be moved afterward.
 pub data Hop { tile: Size, beat: Beat, from: Node, to: Node, from_orbit: Orbit, to_orbit: Orbit }

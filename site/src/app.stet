@@ -1,9 +1,81 @@
-// The page. There's nothing to draw yet.
-import ./constellations { Constellation }
-import ./world { World }
+// The page. It moves the world on by the time that has passed, and draws it on each frame.
+import browser
+import gpu
+import graphics
+import ./album
+import ./draw/panorama { Painting }
+import ./draw/planet
+import ./draw/scene
+import ./session
 
-var world = World(Constellation.loom.sky())
+var sky_canvas: HTMLCanvasElement? = none
+var ground_canvas: HTMLCanvasElement? = none
+var has_gpu: Bool? = none
+
+// A browser may take its GPU away, as after a long sleep, and then have none for a while.
+task find_gpu {
+  loop {
+    @has_gpu = await gpu.start()
+    if @has_gpu == true {
+      await gpu.lost()
+      @has_gpu = none
+    }
+
+    await sleep(2s)
+  }
+}
+
+task play {
+  run while @has_gpu == true and @sky_canvas is some(sky) and @ground_canvas is some(ground)
+
+  map = planet.paint_map()
+  var painting = Painting(session.world.album.sunset)
+  var last_frame = await Window.next_frame()
+  loop {
+    now = await Window.next_frame()
+
+    // A hidden tab gets no frames, so the gap is limited.
+    session.pass((now - last_frame).clamp(0.0, 250.0) / 1000.0)
+    last_frame = now
+    sunset = session.world.album.sunset
+    if painting.sunset != sunset { painting = Painting(sunset) }
+
+    graphics.resize_to_display(sky)
+    graphics.resize_to_display(ground)
+    scene.draw(sky, session.world, map)
+    panorama.draw(ground, session.world, painting)
+  }
+}
 
 view Page() {
-  <main><p>"{@world.network.sky.placed().size} satellites and stations"</p></main>
+  <main class="dark">
+    <canvas
+      id="sky"
+      role="img"
+      aria-label="Satellites handing picture tiles to each other around a turning planet"
+      on.mount={@sky_canvas = element}
+    ></canvas>
+    <footer class="ground">
+      <canvas
+        id="panorama"
+        role="img"
+        aria-label="A panorama of the sunset, made of the tiles that have landed"
+        on.mount={@ground_canvas = element}
+      ></canvas>
+      <Progress/>
+    </footer>
+    if @has_gpu == false {
+      <p class="alert no-gpu">"This page needs a browser that has WebGPU."</p>
+    }
+  </main>
+}
+
+view Progress() {
+  live number = session.world.album.sunset + 1
+  live landed = session.world.album.landed_count()
+
+  <p class="progress">
+    <strong>"Sunset {@number}"</strong>
+    <span class="number">"{@landed} of {album.tiles_per_sunset} tiles"</span>
+  </p>
 }

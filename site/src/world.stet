@@ -29,6 +29,11 @@ pub fn World.new(sky: Sky) -> World { World { network: Network(sky) } }
 
 pub fn World.moment(self) -> Instant { @network.now * moments_per_beat + @part }
 
+// How long ago a beat began, in beats.
+pub fn World.beats_since(self, beat: Beat) -> F32 {
+  F32(@moment() - beat * moments_per_beat) / F32(moments_per_beat)
+}
+
 pub fn World.pass(edit self, moments: Size) {
   @part += moments
   while @part >= moments_per_beat {

@@ -1,0 +1,72 @@
+// The picture of the sky, from far to near.
+import browser
+import gpu
+import graphics { Frame, RenderPass, Texture }
+import shading { Quad, Vec2, exp, rgb }
+import ../fleet
+import ../orbits { Orbit, moments_per_beat }
+import ../world { World }
+import ./backdrop
+import ./craft { Craft }
+import ./lights { Circle, Lights }
+import ./planet
+import ./geometry { View }
+
+pub fn draw(canvas: HTMLCanvasElement, world: World, map: Texture) {
+  var frame = Frame.new(canvas)
+  view = View(F32(frame.width), F32(frame.height))
+  light = frame.render_to_texture(frame.width, frame.height, shading.transparent, (edit pass) => {
+    pass.camera = view.camera
+    draw_space(edit pass, world, view, map)
+    orbit_rings(world).draw(edit pass, view)
+    draw_craft(edit pass, world, view)
+  })
+
+  // Light that piles up fades gently toward white. A little grain keeps the dark from banding.
+  frame.render_to_screen(shading.black, (edit pass) => pass.fill(pixel => {
+    grain = 1 + (shading.random(pixel.column() + pixel.row() * 16_384) - 0.5) * 0.05
+    pixel.sample(light, pixel.uv).rgb().map(amount => 1 - exp(amount * grain * -1.25))
+  }))
+}
+
+fn draw_space(edit pass: RenderPass, world: World, view: View, map: Texture) {
+  moment = world.moment()
+  seconds = F32(moment % (9000 * moments_per_beat)) / 2500
+  pass.fill(pixel => backdrop.color_at(pixel.position_2d(), view, seconds))
+
+  spin = geometry.angle_of(Orbit.grounded(0, 0), moment)
+  drift = F32(orbits.radians(moment * orbits.planet_spin * 5 / 4 % orbits.turn))
+  pass.draw_quads(
+    gpu.Buffer.of([Quad.square(Vec2.zero(), planet.glow_radius)]),
+    :premultiplied,
+    quad => quad,
+    (pixel, _) => planet.color_at(pixel.position_2d(), map, view, spin, drift),
+  )
+}
+
+fn orbit_rings(world: World) -> Lights {
+  var lights = Lights(), drawn = Set<Int>()
+  for (node, orbit) in world.network.sky.placed() {
+    if fleet.is_station(node) or drawn.has(orbit.radius) { continue }
+    drawn.add(orbit.radius)
+    lights.add_circle(Circle {
+      center: Vec2.zero(),
+      radius: geometry.radius_of(orbit),
+      color: rgb(0.05, 0.07, 0.14),
+      width: 0.008,
+    })
+  }
+
+  lights
+}
+
+fn draw_craft(edit pass: RenderPass, world: World, view: View) {
+  all = world.network.sky.placed()
+    .map(((node, orbit)) => Craft(fleet.role(node), orbit, world.moment()))
+  pass.draw_quads(
+    gpu.Buffer.of(all),
+    :alpha,
+    craft => craft.quad(),
+    (pixel, craft) => craft.color_at(pixel.position_2d(), view),
+  )
+}

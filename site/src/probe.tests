@@ -1,0 +1,73 @@
+// Helpers for the tests that look at the page.
+import test_tabs { BrowserTab, TestColor, css, open_blank_tab, wait }
+import vectors { Vec2, vec2 }
+import ./fleet { Node }
+import ./session
+import ./world { World }
+
+// The page, and a twin of its world that says what the page should be showing.
+pub data Probe { tab: BrowserTab, twin: World }
+
+// There are ten frames a second, and so four in a beat. Only the frames that are looked at are
+// drawn, since the GPU is a slow one.
+pub fn Probe.new(width: Int = 1000, height: Int = 700) -> Probe {
+  tab = open_blank_tab()
+  tab.add_gpu()
+  tab.resize(width, height)
+  tab.set_frame_rate(10)
+  tab.visit("/")
+  tab.set_gpu_drawing(false)
+
+  // Waiting for a frame and a half keeps every later step between two frames.
+  wait(150ms)
+  var twin = session.started(:loom)
+  twin.pass(250)
+  Probe { tab, twin }
+}
+
+pub fn Probe.play(edit self, frames: Size) {
+  wait(100ms * (frames - 1))
+  @draw()
+  @twin.pass(frames * 250)
+}
+
+// Draws one frame, and leaves the twin as it is.
+pub fn Probe.draw(self) {
+  @tab.set_gpu_drawing(true)
+  wait(100ms)
+  @tab.set_gpu_drawing(false)
+}
+
+// A place that's this many planet radii from the center, and this many degrees clockwise from the
+// right.
+pub fn polar(radius: F64, degrees: F64) -> Vec2<F64> {
+  vec2(degrees.to_radians().cos(), degrees.to_radians().sin()) * radius
+}
+
+// Where a node should be. A station's dish stands a little above the ground.
+pub fn Probe.place(self, node: Node) -> Vec2<F64> {
+  orbit = @twin.network.sky.orbit(node) else panic("there's no such node")
+  polar(max(F64(orbit.radius) / 6000.0, 1.075), F64(orbit.angle_at(@twin.moment())) / 1e6)
+}
+
+fn Probe.pixel(self, at: Vec2<F64>) -> Vec2<F64> {
+  box = @tab.bounding_box(css("#sky"))
+  vec2(box.width, box.height) / 2.0 + at * (min(box.width, box.height) / 5.36)
+}
+
+pub fn Probe.color(self, at: Vec2<F64>) -> TestColor {
+  pixel = @pixel(at)
+  @tab.color_at(css("#sky"), pixel.x, pixel.y)
+}
+
+// The sum of the red, green and blue there, from 0 to 765.
+pub fn Probe.brightness(self, at: Vec2<F64>) -> Int {
+  color = @color(at)
+  color.r + color.g + color.b
+}
+
+// The color of a place in the panorama, which is given in tiles from its top left corner.
+pub fn Probe.ground_color(self, column: F64, row: F64) -> TestColor {
+  side = @tab.bounding_box(css("#panorama")).width / 48.0
+  @tab.color_at(css("#panorama"), column * side, row * side)
+}
