@@ -1,7 +1,8 @@
 import test_tabs { css, open_tab, wait }
 import ./album
 import ./fleet
-import ./probe { Probe, polar }
+import ./network
+import ./probe { Probe, place_at, polar }
 
 with test_tabs
 
@@ -27,6 +28,50 @@ test "every satellite and station is drawn where its orbit has taken it, in its 
         :station => color.g > 180 and color.g > color.r + 30
       }
     }
+  }
+}
+
+test "each hop has a beam, which is brighter behind its tile, and an idle link is a faint line" {
+  set_time_limit(2m)
+  var probe = Probe()
+  probe.play(2)
+  (sky, hops) = (probe.twin.network.sky, probe.twin.hops())
+  expect hops.size > 5
+  for hop in hops {
+    (from, to) = (probe.place(hop.from), probe.place(hop.to))
+    if (to - from).length() < 1.0 { continue }
+    expect probe.brightest(from.mix(to, 0.2)) > probe.brightest(from.mix(to, 0.88)) > 250
+  }
+
+  // Vesper and Petrel are in the planet's shadow, where nothing has crossed for a while.
+  expect sky.is_open(1, 8, 40) and network.traffic(probe.twin.network.tiles, 1, 8, 40) == 0
+  idle = probe.place(1).mix(probe.place(8), 0.25)
+  expect probe.brightness(polar(2.6, 0.0)) + 60 < probe.brightest(idle) < 300
+}
+
+test "a beam leaves a thread behind it" {
+  set_time_limit(2m)
+  var probe = Probe()
+  probe.play(1)
+  for hop in probe.twin.recent_hops.filter(hop => hop.beat == 37) {
+    middle = place_at(hop.from_orbit, 38_000).mix(place_at(hop.to_orbit, 38_000), 0.5)
+    expect probe.brightest(middle) > 150
+  }
+}
+
+test "a satellite shows a filled square for each tile that it holds, even one that it's sending" {
+  set_time_limit(2m)
+  var probe = Probe(1400, 1000)
+  probe.play(1)
+  for node in fleet.with_role(:camera) {
+    (at, up) = (probe.place(node), probe.place(node).normalize_or_zero())
+    var filled = 0
+    for slot in 0..8 {
+      (across, out) = ((F64(slot % 4) - 1.5) * 0.056, 0.078 + F64(slot / 4) * 0.056)
+      if probe.brightness(at + up.perpendicular() * across + up * out) > 330 { filled += 1 }
+    }
+
+    expect filled == probe.twin.network.tiles.count(tile => tile.holder(40) == node)
   }
 }
 

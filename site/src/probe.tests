@@ -2,11 +2,12 @@
 import test_tabs { BrowserTab, TestColor, css, open_blank_tab, wait }
 import vectors { Vec2, vec2 }
 import ./fleet { Node }
+import ./orbits { Instant, Orbit }
 import ./session
 import ./world { World }
 
 // The page, and a twin of its world that says what the page should be showing.
-pub data Probe { tab: BrowserTab, twin: World }
+pub data Probe { tab: BrowserTab, twin: World, sky_size: Vec2<F64> }
 
 // There are ten frames a second, and so four in a beat. Only the frames that are looked at are
 // drawn, since the GPU is a slow one.
@@ -17,12 +18,8 @@ pub fn Probe.new(width: Int = 1000, height: Int = 700) -> Probe {
   tab.set_frame_rate(10)
   tab.visit("/")
   tab.set_gpu_drawing(false)
-
-  // Waiting for a frame and a half keeps every later step between two frames.
-  wait(150ms)
-  var twin = session.started(:loom)
-  twin.pass(250)
-  Probe { tab, twin }
+  box = tab.bounding_box(css("#sky"))
+  Probe { tab, twin: session.started(:loom), sky_size: vec2(box.width, box.height) }
 }
 
 pub fn Probe.play(edit self, frames: Size) {
@@ -47,12 +44,15 @@ pub fn polar(radius: F64, degrees: F64) -> Vec2<F64> {
 // Where a node should be. A station's dish stands a little above the ground.
 pub fn Probe.place(self, node: Node) -> Vec2<F64> {
   orbit = @twin.network.sky.orbit(node) else panic("there's no such node")
-  polar(max(F64(orbit.radius) / 6000.0, 1.075), F64(orbit.angle_at(@twin.moment())) / 1e6)
+  place_at(orbit, @twin.moment())
+}
+
+pub fn place_at(orbit: Orbit, moment: Instant) -> Vec2<F64> {
+  polar(max(F64(orbit.radius) / 6000.0, 1.075), F64(orbit.angle_at(moment)) / 1e6)
 }
 
 fn Probe.pixel(self, at: Vec2<F64>) -> Vec2<F64> {
-  box = @tab.bounding_box(css("#sky"))
-  vec2(box.width, box.height) / 2.0 + at * (min(box.width, box.height) / 5.36)
+  @sky_size / 2.0 + at * (min(@sky_size.x, @sky_size.y) / 5.36)
 }
 
 pub fn Probe.color(self, at: Vec2<F64>) -> TestColor {
@@ -70,4 +70,12 @@ pub fn Probe.brightness(self, at: Vec2<F64>) -> Int {
 pub fn Probe.ground_color(self, column: F64, row: F64) -> TestColor {
   side = @tab.bounding_box(css("#panorama")).width / 48.0
   @tab.color_at(css("#panorama"), column * side, row * side)
+}
+
+// The same for the brightest pixel near there, which finds a line that's only a pixel wide.
+pub fn Probe.brightest(self, at: Vec2<F64>) -> Int {
+  nudges = [
+    vec2(0.0, 0.0), vec2(0.006, 0.0), vec2(-0.006, 0.0), vec2(0.0, 0.006), vec2(0.0, -0.006),
+  ]
+  nudges.map(nudge => @brightness(at + nudge)).max() else 0
 }

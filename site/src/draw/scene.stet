@@ -7,8 +7,10 @@ import ../fleet
 import ../orbits { Orbit, moments_per_beat }
 import ../world { World }
 import ./backdrop
+import ./cargo
 import ./craft { Craft }
 import ./lights { Circle, Lights }
+import ./loom
 import ./planet
 import ./geometry { View }
 
@@ -18,7 +20,9 @@ pub fn draw(canvas: HTMLCanvasElement, world: World, map: Texture) {
   light = frame.render_to_texture(frame.width, frame.height, shading.transparent, (edit pass) => {
     pass.camera = view.camera
     draw_space(edit pass, world, view, map)
-    orbit_rings(world).draw(edit pass, view)
+    var lights = orbit_rings(world)
+    loom.add_to(edit lights, world)
+    lights.draw(edit pass, view)
     draw_craft(edit pass, world, view)
   })
 
@@ -52,7 +56,7 @@ fn orbit_rings(world: World) -> Lights {
     lights.add_circle(Circle {
       center: Vec2.zero(),
       radius: geometry.radius_of(orbit),
-      color: rgb(0.05, 0.07, 0.14),
+      color: rgb(0.03, 0.04, 0.085),
       width: 0.008,
     })
   }
@@ -68,5 +72,11 @@ fn draw_craft(edit pass: RenderPass, world: World, view: View) {
     :alpha,
     craft => craft.quad(),
     (pixel, craft) => craft.color_at(pixel.position_2d(), view),
+  )
+  pass.draw_quads(
+    gpu.Buffer.of(cargo.squares(world)),
+    :alpha,
+    square => square.quad(),
+    (pixel, square) => square.color_at(pixel.position_2d(), view),
   )
 }
