@@ -44,8 +44,8 @@ test "each hop has a beam, which is brighter behind its tile, and an idle link i
   }
 
   // Vesper and Petrel are in the planet's shadow, where nothing has crossed for a while.
-  expect sky.is_open(1, 8, 40) and network.traffic(probe.twin.network.tiles, 1, 8, 40) == 0
-  idle = probe.place(1).mix(probe.place(8), 0.25)
+  expect sky.is_open(1, 10, 40) and network.traffic(probe.twin.network.tiles, 1, 10, 40) == 0
+  idle = probe.place(1).mix(probe.place(10), 0.25)
   expect probe.brightness(polar(2.6, 0.0)) + 60 < probe.brightest(idle) < 300
 }
 
@@ -63,7 +63,7 @@ test "a satellite shows a filled square for each tile that it holds, even one th
   set_time_limit(2m)
   var probe = Probe(1400, 1000)
   probe.play(1)
-  for node in fleet.with_role(:camera) {
+  for node in 0..6 {
     (at, up) = (probe.place(node), probe.place(node).normalize_or_zero())
     var filled = 0
     for slot in 0..8 {

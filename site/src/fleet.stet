@@ -6,14 +6,14 @@ pub const node_count = 32
 pub type Node = Int where 0 <= it < node_count
 pub type Role = camera | relay | station
 
-const first_relay = 6
+const first_relay = 8
 const first_station = 26
 
-const cameras = ["Iris", "Vesper", "Halo", "Ember", "Aurora", "Prism"]
+const cameras = ["Iris", "Vesper", "Halo", "Ember", "Aurora", "Prism", "Amber", "Corona"]
 
 const relays = [
   "Swift", "Tern", "Petrel", "Lark", "Heron", "Kite", "Wren", "Plover", "Merlin", "Ibis",
-  "Finch", "Curlew", "Egret", "Martin", "Osprey", "Pipit", "Raven", "Skua", "Teal", "Avocet",
+  "Finch", "Curlew", "Egret", "Martin", "Osprey", "Pipit", "Raven", "Skua",
 ]
 
 const stations = ["Harbor", "Meadow", "Summit", "Dune", "Orchard", "Fjord"]

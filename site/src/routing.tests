@@ -3,7 +3,7 @@ import ./sky { Sky }
 import ./tiles { Tile }
 
 const camera = 0
-const ferry = 6
+const ferry = 8
 const station = 26
 
 fn circling(radius: orbits.OrbitRadius, degrees: Int, is_clockwise: Bool = true) -> Orbit {

@@ -28,6 +28,8 @@ pub fn Sky.placed(self) -> List<(Node, Orbit)> {
   found
 }
 
+pub fn Sky.has_station(self) -> Bool { fleet.with_role(:station).any(node => @has(node)) }
+
 // The first node of this role that isn't in use.
 pub fn Sky.spare(self, role: Role) -> Node? {
   fleet.with_role(role).first_where(node => not @has(node))

@@ -17,11 +17,15 @@ const shots_per_beat = 2
 // Hops are remembered for this many beats, while their threads fade.
 pub const afterglow_beats = 30
 
+// A beam that was cut because the sky changed. Its tile is still with the sender.
+pub data Cut { hop: Hop, moment: Instant }
+
 // `part` is the number of moments that have passed in the present beat.
 pub type World {
   pub readonly network: Network,
   pub readonly album: Album = Album(),
   pub readonly recent_hops: List<Hop> = [],
+  pub readonly recent_cuts: List<Cut> = [],
   pub readonly part: Int = 0,
 }
 
@@ -39,8 +43,25 @@ pub fn World.pass(edit self, moments: Size) {
   while @part >= moments_per_beat {
     @part -= moments_per_beat
     @finish_beat()
+    @remove_retired()
     @take_pictures()
     @book_routes()
+  }
+}
+
+// Moves to a sky in which nodes have been added, moved or retired, and books every tile afresh.
+pub fn World.change_sky(edit self, sky: Sky) {
+  if sky == @network.sky { return }
+  before = @hops()
+  if not @network.rearrange(sky) { panic("a node can only be removed by retiring it") }
+  @remove_retired()
+  @book_routes()
+
+  after = @hops()
+  for hop in before {
+    if not after.any(other => other.tile == hop.tile) {
+      @recent_cuts.push(Cut { hop, moment: @moment() })
+    }
   }
 }
 
@@ -66,6 +87,18 @@ fn World.finish_beat(edit self) {
   for tile in arrived { @album.note_landing(tile.id, now) }
   @album.turn_page(now)
   @recent_hops.retain(hop => hop.beat + afterglow_beats > now)
+  @recent_cuts.retain(cut => cut.hop.beat + afterglow_beats > now)
+}
+
+fn World.remove_retired(edit self) {
+  for (node, _) in @network.sky.placed() {
+    if not @network.sky.is_retiring(node) { continue }
+    var without = copy @network.sky
+    without.remove(node)
+
+    // The network refuses for as long as the node has a tile.
+    _ = @network.rearrange(without)
+  }
 }
 
 pub fn sees_sunset(orbit: Orbit, moment: Instant) -> Bool {
@@ -85,6 +118,7 @@ fn World.take_pictures(edit self) {
 
 // The oldest tiles choose first. If one has no route, then nor do the others beside it.
 fn World.book_routes(edit self) {
+  if not @network.sky.has_station() { return }
   var cut_off = Set<Node>()
   for index in 0..@network.tiles.size {
     holder = @network.tiles[index].holder(@network.now + 1)

@@ -1,0 +1,92 @@
+// The changes that a person can make to the sky.
+import ./fleet { Node, Role }
+import ./orbits { Angle, Orbit, OrbitRadius }
+import ./sky { Sky }
+import ./world { World }
+
+// A satellite that's put this many kilometers from an orbit, or fewer, joins it.
+const snap_distance = 320
+
+// An orbit, and the satellites that share it.
+pub data Ring { radius: OrbitRadius, is_clockwise: Bool, nodes: List<Node> }
+
+pub fn rings(sky: Sky) -> List<Ring> {
+  var found = Map<Int, Ring>()
+  for (node, orbit) in sky.placed() {
+    if fleet.is_station(node) { continue }
+    ring = Ring { radius: orbit.radius, is_clockwise: orbit.is_clockwise(), nodes: [] }
+    found.get_or_insert(orbit.radius, ring).nodes.push(node)
+  }
+
+  found.values()
+}
+
+pub fn ring_of(sky: Sky, node: Node) -> Ring? {
+  rings(sky).first_where(ring => ring.nodes.has(node))
+}
+
+// The nearest ring that has a satellite in it other than `ignored`.
+fn nearest_ring(sky: Sky, radius: Int, ignored: Node? = none) -> Ring? {
+  rings(sky)
+    .filter(ring => ring.nodes.any(node => node != ignored))
+    .min_by(ring => (ring.radius - radius).abs())
+}
+
+pub fn ring_near(sky: Sky, radius: Int, ignored: Node? = none) -> Ring? {
+  ring = try nearest_ring(sky, radius, ignored)
+  if (ring.radius - radius).abs() <= snap_distance { ring } else { none }
+}
+
+fn allowed(radius: Int) -> OrbitRadius { radius.clamp(orbits.lowest_orbit, orbits.highest_orbit) }
+
+// The orbit that a node gets if it's put here. On a ring it goes the ring's way. Elsewhere a
+// satellite keeps its own way, and a new one turns against its neighbors, to meet more of them.
+pub fn orbit_for(world: World, node: Node, radius: Int, angle: Angle) -> Orbit {
+  (sky, moment) = (world.network.sky, world.moment())
+  if fleet.is_station(node) { return Orbit.grounded(angle, moment) }
+  if ring_near(sky, allowed(radius), ignored: node) is some(ring) {
+    return Orbit.circling(ring.radius, angle, moment, ring.is_clockwise)
+  }
+
+  is_clockwise =
+    sky.orbit(node)?.is_clockwise() else (nearest_ring(sky, radius)?.is_clockwise != true)
+  Orbit.circling(allowed(radius), angle, moment, is_clockwise)
+}
+
+// Adds a node, or moves one that's already there.
+pub fn put(edit world: World, node: Node, radius: Int, angle: Angle) {
+  var sky = copy world.network.sky
+  sky.place(node, orbit_for(world, node, radius, angle))
+  world.change_sky(sky)
+}
+
+// Returns none if every node of this role is already in use.
+pub fn add(edit world: World, role: Role, radius: Int, angle: Angle) -> Node? {
+  node = try world.network.sky.spare(role)
+  put(edit world, node, radius, angle)
+  node
+}
+
+// Gives satellites a new orbit. Each keeps its place round the planet.
+pub fn reshape(edit world: World, nodes: [Node], radius: Int, is_clockwise: Bool) {
+  var sky = copy world.network.sky
+  moment = world.moment()
+  for node in nodes {
+    orbit = sky.orbit(node) else continue
+    sky.place(node, Orbit.circling(allowed(radius), orbit.angle_at(moment), moment, is_clockwise))
+  }
+
+  world.change_sky(sky)
+}
+
+pub fn reverse_ring(edit world: World, node: Node) {
+  ring = ring_of(world.network.sky, node) else return
+  reshape(edit world, ring.nodes, ring.radius, not ring.is_clockwise)
+}
+
+// A station goes at once, and a satellite goes when it has handed on its last tile.
+pub fn retire(edit world: World, node: Node) {
+  var sky = copy world.network.sky
+  sky.retire(node)
+  world.change_sky(sky)
+}

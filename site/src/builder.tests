@@ -1,0 +1,117 @@
+import ./constellations { Constellation }
+import ./orbits { degree, moments_per_beat }
+
+const harbor = 26
+
+fn busy_loom() -> World {
+  var world = World(Constellation.loom.sky())
+  world.pass(40 * moments_per_beat + 500)
+  world
+}
+
+fn orbit(world: World, node: Node) -> Orbit {
+  world.network.sky.orbit(node) else panic("there's no such node")
+}
+
+test "a new satellite joins a ring that's near, and otherwise turns against its neighbors" {
+  var world = busy_loom()
+  expect add(edit world, :relay, 10_800, 0) == 17
+  expect (orbit(world, 17).radius, orbit(world, 17).is_clockwise()) == (10_600, false)
+  expect add(edit world, :relay, 11_500, 0) == 18
+  expect (orbit(world, 18).radius, orbit(world, 18).is_clockwise()) == (11_500, true)
+}
+
+test "nothing is added once the fleet has run out" {
+  var world = busy_loom()
+  expect [1, 2, 3].map(_ => add(edit world, :camera, 9000, 0)) == [some(6), some(7), none]
+}
+
+test "a satellite can't be put inside the planet or out of the picture" (radius: i32) {
+  var world = World(Constellation.bare.sky())
+  put(edit world, 0, radius, 0)
+  expect 7200 <= orbit(world, 0).radius <= 15_000
+}
+
+test "a ring that's resized or reversed leaves its satellites at the same angles" {
+  var world = busy_loom()
+  ring = ring_of(world.network.sky, 8) else panic("the inner ring has gone")
+  angles = ring.nodes.map(node => orbit(world, node).angle_at(world.moment()))
+  reshape(edit world, ring.nodes, 9000, true)
+  reverse_ring(edit world, 8)
+  expect ring_of(world.network.sky, 9)
+    == Ring { radius: 9000, is_clockwise: false, nodes: [8, 9, 10, 11] }
+  expect ring.nodes.map(node => orbit(world, node).angle_at(world.moment())) == angles
+}
+
+test "a station that's moved cuts its beams, and their tiles land later" {
+  var world = busy_loom()
+  landing = world.hops().filter(hop => hop.to == harbor).map(hop => hop.tile)
+  put(edit world, harbor, 6000, 270 * degree)
+  expect world.recent_cuts.map(cut => cut.hop.tile) == landing and landing.size == 3
+
+  world.pass(moments_per_beat)
+  expect landing.all(tile => world.album.journey(tile)?.landed is none)
+  world.pass(60 * moments_per_beat)
+  expect landing.all(tile => world.album.journey(tile)?.landed is not none)
+}
+
+test "a satellite that's retired hands on its tiles before it goes" {
+  var world = busy_loom()
+  expect world.network.tiles.any(tile => tile.holder(40) == 5)
+  retire(edit world, 5)
+  expect world.network.sky.has(5)
+  world.pass(40 * moments_per_beat)
+  expect not world.network.sky.has(5)
+}
+
+test "with no station the tiles stay aboard, until there's one again" {
+  var world = busy_loom()
+  landed = world.network.landed
+  retire(edit world, harbor)
+  world.pass(50 * moments_per_beat)
+  expect world.network.landed == landed
+
+  stranded = world.network.tiles.map(tile => tile.id)
+  expect add(edit world, :station, 6000, 0) == harbor
+  world.pass(100 * moments_per_beat)
+  expect stranded.all(tile => world.album.journey(tile)?.landed is not none)
+}
+
+// ## Any changes at all
+
+type Meddling =
+  | wait(u8)
+  | add(Role, OrbitRadius, Angle)
+  | drag(Node, OrbitRadius, Angle)
+  | reverse(Node)
+  | retire(Node)
+
+fn meddle(edit world: World, meddling: Meddling) {
+  match meddling {
+    :wait(time) => world.pass(Int(time) * 20)
+    :add(role, radius, angle) => _ = add(edit world, role, radius, angle)
+    :drag(node, radius, angle) => put(edit world, node, radius, angle)
+    :reverse(node) => reverse_ring(edit world, node)
+    :retire(node) => retire(edit world, node)
+  }
+}
+
+test "whatever a person does, the album's story of each tile is the network's" (
+  steps: [Meddling; 12],
+) {
+  set_time_limit(2m)
+  var world = World(Constellation.necklace.sky())
+  world.pass(4 * moments_per_beat)
+  for step in steps {
+    meddle(edit world, step)
+    world.pass(700)
+    expect world.album.journeys.size == world.network.taken
+    for journey in world.album.journeys {
+      holder = journey.hops.last()?.to else journey.camera
+      aloft = world.network.tiles.filter(tile => tile.id == journey.tile)
+      expect fleet.is_station(holder) == (journey.landed is not none)
+      expect aloft.map(tile => tile.holder(world.network.now))
+        == if journey.landed is none { [holder] } else { [] }
+    }
+  }
+}
