@@ -2,10 +2,13 @@
 import browser
 import gpu
 import graphics
+import widgets/toasts
 import ./album
+import ./draw/highlights { Highlights }
 import ./draw/panorama { Painting }
 import ./draw/planet
 import ./draw/scene
+import ./hand
 import ./session
 
 var sky_canvas: HTMLCanvasElement? = none
@@ -37,14 +40,19 @@ task play {
     // A hidden tab gets no frames, so the gap is limited.
     session.pass((now - last_frame).clamp(0.0, 250.0) / 1000.0)
     last_frame = now
+    hand.carry()
     sunset = session.world.album.sunset
     if painting.sunset != sunset { painting = Painting(sunset) }
 
     graphics.resize_to_display(sky)
     graphics.resize_to_display(ground)
-    scene.draw(sky, session.world, map)
+    scene.draw(sky, session.world, highlights(), map)
     panorama.draw(ground, session.world, painting)
   }
+}
+
+fn highlights() -> Highlights {
+  Highlights { selected: session.selected, lit_ring: hand.lit_ring(), ghost: hand.ghost() }
 }
 
 view Page() {
@@ -53,7 +61,13 @@ view Page() {
       id="sky"
       role="img"
       aria-label="Satellites handing picture tiles to each other around a turning planet"
+      style.cursor={hand.cursor}
       on.mount={@sky_canvas = element}
+      on.pointerdown={hand.press(event)}
+      on.pointermove={hand.move(event)}
+      on.pointerup={hand.lift(event)}
+      on.pointercancel={hand.cancel(event)}
+      on.pointerleave={hand.leave()}
     ></canvas>
     <footer class="ground">
       <canvas
@@ -67,6 +81,7 @@ view Page() {
     if @has_gpu == false {
       <p class="alert no-gpu">"This page needs a browser that has WebGPU."</p>
     }
+    <toasts.ToastList/>
   </main>
 }
 

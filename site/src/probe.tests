@@ -79,3 +79,29 @@ pub fn Probe.brightest(self, at: Vec2<F64>) -> Int {
   ]
   nudges.map(nudge => @brightness(at + nudge)).max() else 0
 }
+
+pub fn Probe.point(self, at: Vec2<F64>) { @tab.point_at(css("#sky"), @pixel(at).x, @pixel(at).y) }
+
+pub fn Probe.tap(self, at: Vec2<F64>) {
+  @point(at)
+  @tab.pointer_down()
+  @tab.pointer_up()
+}
+
+// Presses at one place and drags to another, without letting go.
+pub fn Probe.drag(self, from: Vec2<F64>, to: Vec2<F64>) {
+  @point(from)
+  @tab.pointer_down()
+  @point(to)
+}
+
+// Whether there's something there in a station's green, or in a relay's pale blue.
+pub fn Probe.has_station(self, at: Vec2<F64>) -> Bool {
+  color = @color(at)
+  color.g > 180 and color.g > color.r + 30
+}
+
+pub fn Probe.has_relay(self, at: Vec2<F64>) -> Bool {
+  color = @color(at)
+  color.b > 170 and color.b >= color.r > 150
+}

@@ -3,7 +3,7 @@ import shading { Rgb, Vec2, exp, rgb, smoothstep }
 import ../album { Hop }
 import ../fleet
 import ../orbits { Instant, moments_per_beat }
-import ../world { World, afterglow_beats }
+import ../world { Cut, World, afterglow_beats }
 import ./craft { antenna }
 import ./lights { Circle, Lights, Line }
 import ./sunset
@@ -20,6 +20,7 @@ pub fn add_to(edit lights: Lights, world: World) {
   }
 
   add_flashes(edit lights, world)
+  for cut in world.recent_cuts { add_cut(edit lights, cut, world.moment()) }
 }
 
 pub fn color_of(tile: Size) -> Rgb { sunset.tile_color(album.cell_of(tile)) }
@@ -108,5 +109,17 @@ fn add_flashes(edit lights: Lights, world: World) {
       width: 0.008,
       glow: 0.03,
     })
+  }
+}
+
+// A beam that's cut breaks into dashes, which shrink away where it was.
+fn add_cut(edit lights: Lights, cut: Cut, now: Instant) {
+  left = 1 - F32(now - cut.moment) / F32(2 * moments_per_beat)
+  if left <= 0 { return }
+  (from, to) = (antenna(cut.hop.from_orbit, cut.moment), antenna(cut.hop.to_orbit, cut.moment))
+  for dash in 0..8 {
+    start = F32(dash) / 8
+    color = rgb(1.2, 1.3, 1.6) * left
+    lights.add_line(Line { from: from.mix(to, start), to: from.mix(to, start + left / 14), color, width: 0.01 })
   }
 }

@@ -3,27 +3,31 @@ import browser
 import gpu
 import graphics { Frame, RenderPass, Texture }
 import shading { Quad, Vec2, exp, rgb }
+import ../builder
 import ../fleet
 import ../orbits { Orbit, moments_per_beat }
 import ../world { World }
 import ./backdrop
 import ./cargo
 import ./craft { Craft }
+import ./highlights { Highlights }
 import ./lights { Circle, Lights }
 import ./loom
 import ./planet
 import ./geometry { View }
 
-pub fn draw(canvas: HTMLCanvasElement, world: World, map: Texture) {
+pub fn draw(canvas: HTMLCanvasElement, world: World, highlights: Highlights, map: Texture) {
   var frame = Frame.new(canvas)
   view = View(F32(frame.width), F32(frame.height))
   light = frame.render_to_texture(frame.width, frame.height, shading.transparent, (edit pass) => {
     pass.camera = view.camera
     draw_space(edit pass, world, view, map)
+    highlights.draw_field_of_view(edit pass, world, view)
     var lights = orbit_rings(world)
     loom.add_to(edit lights, world)
+    highlights.add_to(edit lights, world)
     lights.draw(edit pass, view)
-    draw_craft(edit pass, world, view)
+    draw_craft(edit pass, world, highlights, view)
   })
 
   // Light that piles up fades gently toward white. A little grain keeps the dark from banding.
@@ -49,24 +53,22 @@ fn draw_space(edit pass: RenderPass, world: World, view: View, map: Texture) {
 }
 
 fn orbit_rings(world: World) -> Lights {
-  var lights = Lights(), drawn = Set<Int>()
-  for (node, orbit) in world.network.sky.placed() {
-    if fleet.is_station(node) or drawn.has(orbit.radius) { continue }
-    drawn.add(orbit.radius)
-    lights.add_circle(Circle {
-      center: Vec2.zero(),
-      radius: geometry.radius_of(orbit),
-      color: rgb(0.03, 0.04, 0.085),
-      width: 0.008,
-    })
+  var lights = Lights()
+  for ring in builder.rings(world.network.sky) {
+    (radius, color) = (F32(ring.radius) / F32(orbits.planet_radius), rgb(0.03, 0.04, 0.085))
+    lights.add_circle(Circle { center: Vec2.zero(), radius, color, width: 0.008 })
   }
 
   lights
 }
 
-fn draw_craft(edit pass: RenderPass, world: World, view: View) {
-  all = world.network.sky.placed()
-    .map(((node, orbit)) => Craft(fleet.role(node), orbit, world.moment()))
+fn draw_craft(edit pass: RenderPass, world: World, highlights: Highlights, view: View) {
+  (sky, moment) = (world.network.sky, world.moment())
+  var all = sky.placed().map(((node, orbit)) => {
+    Craft(fleet.role(node), orbit, moment, opacity: if sky.is_retiring(node) { 0.3 } else { 1 })
+  })
+  if highlights.ghost is some(ghost) { all.push(Craft(ghost.role, ghost.orbit, moment, opacity: 0.25)) }
+
   pass.draw_quads(
     gpu.Buffer.of(all),
     :alpha,

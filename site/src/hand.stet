@@ -1,0 +1,120 @@
+// The pointer in the sky. A tap selects or adds something, and a drag moves it.
+import shading { Vec2, vec2 }
+import extra/gestures
+import widgets/toasts
+import ./builder
+import ./draw/geometry { View }
+import ./draw/highlights { Ghost }
+import ./fleet { Role }
+import ./session
+import ./targets { Target, angle_at, radius_at }
+
+// The kind of satellite that a tap in the sky launches.
+pub var launching = Role.relay
+
+var pointers = gestures.Pointers.new()
+var place: Vec2? = none
+var pressed: Target? = none
+var is_dragging = false
+
+// What's held, or else what the pointer is over.
+pub live target =
+  @pressed else (@place.map(at => targets.target_at(session.world, at)) else Target.nothing)
+
+pub live cursor: Literal = match @target {
+  :node(_) | :ring(_) => if @is_dragging { "grabbing" } else { "grab" }
+  :ground | :space => "copy"
+  :nothing => "default"
+}
+
+pub fn choose(role: Role) { @launching = role }
+
+fn follow(event: PointerEvent) {
+  view = View(F32(event.width), F32(event.height))
+  @place = view.camera.top_left + vec2(F32(event.x), F32(event.y)) * view.pixel
+}
+
+pub fn press(event: PointerEvent) {
+  if event.button != 0 or @pointers.count() > 0 { return }
+  @pointers.press(event)
+  follow(event)
+  @pressed = @target
+  if @target is :node(node) { session.select(node) }
+}
+
+// A second finger is ignored while the first is down.
+pub fn move(event: PointerEvent) {
+  if @pointers.move(event) is not none {
+    @is_dragging = true
+    follow(event)
+  } else if @pressed is none {
+    follow(event)
+  }
+}
+
+pub fn lift(event: PointerEvent) {
+  if @pointers.lift(event) { tap() }
+  if @pointers.count() > 0 { return }
+  carry()
+  let_go()
+  if event.touch { leave() }
+}
+
+pub fn cancel(event: PointerEvent) {
+  @pointers.cancel(event)
+  if @pointers.count() == 0 {
+    let_go()
+    leave()
+  }
+}
+
+pub fn leave() {
+  if @pressed is none { @place = none }
+}
+
+fn let_go() { (@pressed, @is_dragging) = (none, false) }
+
+// Keeps what's held under the pointer. It's called on each frame, or a satellite would fly away.
+pub fn carry() {
+  at = @place else return
+  if not @is_dragging { return }
+  match @target {
+    :node(node) => session.move(node, radius_at(at), angle_at(at))
+    :ring(ring) => session.resize(ring, radius_at(at))
+    else => {}
+  }
+}
+
+fn role_to_add(target: Target) -> Role? {
+  match target {
+    :ground => Role.station
+    :ring(_) | :space => @launching
+    :node(_) | :nothing => none
+  }
+}
+
+fn tap() {
+  at = @place else return
+  if @target is :nothing { session.select(none) }
+  role = role_to_add(@target) else return
+  if not session.add(role, radius_at(at), angle_at(at)) {
+    toasts.show("Every {role.name} is in use. Retire one to add another.")
+  }
+}
+
+// What a tap would add.
+pub fn ghost() -> Ghost? {
+  at = try @place
+  role = try role_to_add(@target)
+  node = try session.world.network.sky.spare(role)
+  if @is_dragging { return none }
+  Ghost { role, orbit: builder.orbit_for(session.world, node, radius_at(at), angle_at(at)) }
+}
+
+// The ring that a drag would resize, or is resizing, by one of its satellites.
+pub fn lit_ring() -> fleet.Node? {
+  match @target {
+    :ring(ring) => ring.nodes.first()
+    else => none
+  }
+}

@@ -1,0 +1,72 @@
+import test_tabs { wait }
+import ./probe { Probe, polar }
+
+with test_tabs
+
+test "a tap on the planet builds a station, and a tap in the sky launches a relay" {
+  set_time_limit(2m)
+  probe = Probe()
+  probe.draw()
+  expect not probe.has_station(polar(1.075, 0.0)) and not probe.has_relay(polar(2.05, 0.0))
+
+  probe.tap(polar(0.6, 0.0))
+  probe.tap(polar(2.05, 0.0))
+  probe.draw()
+  expect probe.has_station(polar(1.075, 0.24)) and probe.has_relay(polar(2.05, -0.63))
+}
+
+test "a satellite stays under the pointer while it's held, and flies on when it's let go" {
+  set_time_limit(2m)
+  probe = Probe()
+  probe.drag(probe.place(8), polar(2.05, 180.0))
+  wait(1s)
+  probe.draw()
+  expect probe.has_relay(polar(2.05, 180.0))
+
+  // At this height it moves 2.52 degrees in a beat. The pointer goes away, or it would show where a
+  // tap could launch another.
+  probe.tab.pointer_up()
+  probe.point(polar(3.0, 0.0))
+  wait(1500ms)
+  probe.draw()
+  expect probe.has_relay(polar(2.05, 190.1)) and not probe.has_relay(polar(2.05, 180.0))
+}
+
+test "dragging an orbit takes all of its satellites along" {
+  set_time_limit(2m)
+  probe = Probe()
+  probe.drag(polar(1.283, 350.0), polar(1.5, 350.0))
+  probe.draw()
+  for node in 8..12 {
+    expect probe.has_relay(probe.place(node).rotate(polar(1.0, 1.27)).normalize_or_zero() * 1.5)
+  }
+}
+
+test "a station slides along the ground, however high it's dragged" {
+  set_time_limit(2m)
+  probe = Probe()
+  probe.drag(probe.place(26), polar(2.0, 0.0))
+  probe.draw()
+  expect probe.has_station(polar(1.075, 0.0)) and not probe.has_station(probe.place(26))
+}
+
+test "selecting a satellite lights the sky that it can see" {
+  set_time_limit(2m)
+  probe = Probe()
+  (near, far) = (polar(2.55, 0.0), polar(2.55, 180.0))
+  probe.draw()
+  (near_before, far_before) = (probe.brightness(near), probe.brightness(far))
+  probe.tap(probe.place(1))
+  probe.draw()
+  expect probe.brightness(near) > near_before + 20
+  expect (probe.brightness(far) - far_before).abs() < 5
+}
+
+test "a person is told when the fleet has run out" {
+  set_time_limit(2m)
+  probe = Probe()
+  for degrees in [0.0, 40.0, 160.0, 200.0, 240.0] { probe.tap(polar(0.6, degrees)) }
+  expect not probe.tab.is_visible("Every station is in use. Retire one to add another.")
+  probe.tap(polar(0.6, 300.0))
+  expect probe.tab.is_visible("Every station is in use. Retire one to add another.")
+}
