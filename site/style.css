@@ -1,14 +1,46 @@
 @import "stet/look";
 @palette { color: #f0a04b; gray: cool }
 
-html, body { margin: 0; background: #05060f; }
-main { position: relative; display: grid; grid-template: minmax(0, 1fr) auto / 100%; height: 100dvh; }
+:root { --font-size: 14px; --night: #04050b; --faint: #a3aac6; --line: #ffffff1c; }
+html, body { margin: 0; background: var(--night); }
+
+/* On a phone the parts are stacked, and the page scrolls. */
+main { position: relative; display: grid; grid-template-columns: 100%; background: var(--night); }
 canvas { display: block; }
+#sky { width: 100%; height: min(100vw, 100dvh); touch-action: none; }
+.title, .controls, .inspector { padding: 16px; }
+.no-gpu { position: absolute; inset: 40dvh 0 auto; width: fit-content; margin: auto; }
 
-#sky { grid-area: 1 / 1; width: 100%; height: 100%; touch-action: none; }
+.title h1 { margin: 0; font: italic 500 28px/1.1 Georgia, "Times New Roman", serif; letter-spacing: 0; color: #ffe2b8; }
+.title p { margin: 8px 0 0; color: #d5d3e6; }
 
-.ground { display: grid; justify-content: center; gap: 6px; padding: 10px 16px; border-top: 1px solid #ffffff14; background: #04050b; }
-#panorama { width: min(100vw - 32px, 132dvh); aspect-ratio: 6 / 1; border-radius: 6px; }
+.tally { display: flex; gap: 8px; margin: 14px 0 0; }
+.tally div { flex: 1; display: flex; flex-direction: column-reverse; }
+.tally dt { font-size: 12px; color: var(--faint); }
+.tally dd { margin: 0; font-size: 22px; line-height: 1.2; font-variant-numeric: tabular-nums; }
+
+.controls { display: grid; gap: 6px; align-content: end; }
+.hint { margin: 6px 0 0; font-size: 13px; color: var(--faint); }
+.hint b { color: #fff; }
+.playback { display: flex; gap: 6px; margin-top: 12px; }
+.segmented { display: flex; flex: 1; background: #0a0b1a99; }
+.segmented button { flex: 1; padding-inline: 6px; font-size: 13px; }
+.segmented [aria-pressed=true] { background: #ffffff24; color: #ffe2b8; }
+.playback .icon { background: #0a0b1a99; }
+
+.ground { display: grid; justify-content: center; gap: 6px; padding: 10px 8px; border-top: 1px solid var(--line); }
+#panorama { width: calc(100vw - 16px); aspect-ratio: 6 / 1; border-radius: 6px; }
 .progress { display: flex; gap: 12px; margin: 0; font-size: 13px; }
 
-.no-gpu { position: absolute; inset: 45% 0 auto; width: fit-content; margin: auto; }
+.help { width: min(38rem, 100vw - 24px); }
+.help h2 { outline: none; }
+
+/* In a wide window the sky fills the top, and the panels lie over its two sides. */
+@media (min-width: 960px) and (min-height: 560px) {
+  main { height: 100dvh; grid-template: auto minmax(0, 1fr) auto / 290px minmax(0, 1fr) 290px; }
+  #sky { grid-area: 1 / 1 / 3 / 4; height: 100%; min-height: 0; }
+  .title { grid-area: 1 / 1; z-index: 1; padding: 20px 0 0 20px; pointer-events: none; }
+  .controls { grid-area: 2 / 1; z-index: 1; align-self: end; padding: 0 16px 16px 20px; }
+  .ground { grid-area: 3 / 1 / 4 / 4; }
+  #panorama { width: min(100vw - 40px, 120dvh); }
+}

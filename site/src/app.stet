@@ -3,12 +3,16 @@ import browser
 import gpu
 import graphics
 import widgets/toasts
+import widgets/tooltips
 import ./album
+import ./commands
 import ./draw/highlights { Highlights }
 import ./draw/panorama { Painting }
 import ./draw/planet
 import ./draw/scene
 import ./hand
+import ./panels/controls { Controls, Title }
+import ./panels/help { Help }
 import ./session
 
 var sky_canvas: HTMLCanvasElement? = none
@@ -56,7 +60,8 @@ fn highlights() -> Highlights {
 }
 
 view Page() {
-  <main class="dark">
+  <main class="dark" on.keydown={commands.hear(event)}>
+    <Title/>
     <canvas
       id="sky"
       role="img"
@@ -78,9 +83,12 @@ view Page() {
       ></canvas>
       <Progress/>
     </footer>
+    <Controls/>
     if @has_gpu == false {
       <p class="alert no-gpu">"This page needs a browser that has WebGPU."</p>
     }
+    if commands.shows_help { <Help/> }
+    <tooltips.Tooltips/>
     <toasts.ToastList/>
   </main>
 }

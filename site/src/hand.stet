@@ -6,6 +6,7 @@ import ./builder
 import ./draw/geometry { View }
 import ./draw/highlights { Ghost }
 import ./fleet { Role }
+import ./orbits { Angle }
 import ./session
 import ./targets { Target, angle_at, radius_at }
 
@@ -97,7 +98,11 @@ fn tap() {
   at = @place else return
   if @target is :nothing { session.select(none) }
   role = role_to_add(@target) else return
-  if not session.add(role, radius_at(at), angle_at(at)) {
+  add(role, radius_at(at), angle_at(at))
+}
+
+pub fn add(role: Role, radius: Int, angle: Angle) {
+  if not session.add(role, radius, angle) {
     toasts.show("Every {role.name} is in use. Retire one to add another.")
   }
 }

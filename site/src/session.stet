@@ -8,11 +8,24 @@ import ./world { World, beat_seconds }
 // A world has run for this long before it's seen, so that the first picture is a busy one.
 const head_start_beats = 40
 
+pub table Pace | label: Str | factor: F64 {
+  slow         | "Slow"     | 0.25
+  steady       | "Steady"   | 1.0
+  fast         | "Fast"     | 3.0
+}
+
+pub var constellation = Constellation.loom
 pub var world = started(:loom)
+pub var pace = Pace.steady
+pub var is_paused = false
 var chosen: Node? = none
 
 // A node stops being selected when it leaves the sky.
-pub live selected = if @chosen is some(node) and @world.network.sky.has(node) { some(node) } else { none }
+pub live selected = if @chosen is some(node) and @world.network.sky.has(node) {
+  some(node)
+} else {
+  none
+}
 
 pub fn started(constellation: Constellation) -> World {
   var fresh = World(constellation.sky())
@@ -20,13 +33,35 @@ pub fn started(constellation: Constellation) -> World {
   fresh
 }
 
-pub fn pass(seconds: F64) {
-  @world.pass((seconds / beat_seconds * F64(moments_per_beat)).round().to_int_clamped())
+pub fn restart(constellation: Constellation) {
+  @constellation = constellation
+  @world = started(constellation)
+  @chosen = none
 }
+
+// ## Time
+
+pub fn pass(seconds: F64) {
+  if @is_paused { return }
+  beats = seconds * @pace.factor / beat_seconds
+  @world.pass((beats * F64(moments_per_beat)).round().to_int_clamped())
+}
+
+pub fn toggle_pause() { @is_paused = not @is_paused }
+
+pub fn set_pace(pace: Pace) { @pace = pace }
+
+pub fn next_pace() { @pace = Pace.all[(Int(@pace) + 1) % Pace.all.size] }
 
 // ## Building
 
 pub fn select(node: Node?) { @chosen = node }
+
+pub fn select_next() {
+  nodes = @world.network.sky.placed().map(((node, _)) => node)
+  current = @selected else -1
+  @chosen = nodes.first_where(node => node > current) else nodes.first()
+}
 
 // Returns false if the fleet has no more of this role.
 pub fn add(role: Role, radius: Int, angle: Angle) -> Bool {
@@ -41,4 +76,22 @@ pub fn move(node: Node, radius: Int, angle: Angle) {
 
 pub fn resize(ring: Ring, radius: Int) {
   builder.reshape(edit @world, ring.nodes, radius, ring.is_clockwise)
+}
+
+pub fn nudge(height: Int, angle: Int) {
+  node = @selected else return
+  orbit = @world.network.sky.orbit(node) else return
+  move(
+    node,
+    orbit.radius + height,
+    (orbit.angle_at(@world.moment()) + angle).floor_mod(orbits.turn),
+  )
+}
+
+pub fn reverse_selected() {
+  if @selected is some(node) { builder.reverse_ring(edit @world, node) }
+}
+
+pub fn retire_selected() {
+  if @selected is some(node) { builder.retire(edit @world, node) }
 }

@@ -38,10 +38,15 @@ fn add_ring(edit lights: Lights, orbit: Orbit, strength: F32) {
 pub fn Highlights.draw_field_of_view(self, edit pass: RenderPass, world: World, view: View) {
   eye = geometry.place_of(orbit_of(world, @selected) else return, world.moment()) * 1.002
   range = F32(radio_range) / F32(planet_radius)
-  pass.draw_quads(gpu.Buffer.of([eye]), :add, at => Quad.square(at, range + 0.02), (pixel, at) => {
-    distance = (pixel.position_2d() - at).length()
-    in_sight = smoothstep(1, 1.002, from_line(Vec2.zero(), at, pixel.position_2d()))
-    rim = 0.5 + smoothstep(range - 0.3, range, distance) * 0.5
-    rgb(0.003, 0.012, 0.022).with_alpha(in_sight * view.cover(distance - range) * rim)
-  })
+  pass.draw_quads(
+    gpu.Buffer.of([eye]),
+    :add,
+    at => Quad.square(at, range + 0.02),
+    (pixel, at) => {
+      distance = (pixel.position_2d() - at).length()
+      in_sight = smoothstep(1, 1.002, from_line(Vec2.zero(), at, pixel.position_2d()))
+      rim = 0.5 + smoothstep(range - 0.3, range, distance) * 0.5
+      rgb(0.003, 0.012, 0.022).with_alpha(in_sight * view.cover(distance - range) * rim)
+    },
+  )
 }

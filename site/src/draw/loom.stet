@@ -120,6 +120,11 @@ fn add_cut(edit lights: Lights, cut: Cut, now: Instant) {
   for dash in 0..8 {
     start = F32(dash) / 8
     color = rgb(1.2, 1.3, 1.6) * left
-    lights.add_line(Line { from: from.mix(to, start), to: from.mix(to, start + left / 14), color, width: 0.01 })
+    lights.add_line(Line {
+      from: from.mix(to, start),
+      to: from.mix(to, start + left / 14),
+      color,
+      width: 0.01,
+    })
   }
 }

@@ -67,7 +67,10 @@ fn draw_craft(edit pass: RenderPass, world: World, highlights: Highlights, view:
   var all = sky.placed().map(((node, orbit)) => {
     Craft(fleet.role(node), orbit, moment, opacity: if sky.is_retiring(node) { 0.3 } else { 1 })
   })
-  if highlights.ghost is some(ghost) { all.push(Craft(ghost.role, ghost.orbit, moment, opacity: 0.25)) }
+
+  if highlights.ghost is some(ghost) {
+    all.push(Craft(ghost.role, ghost.orbit, moment, opacity: 0.25))
+  }
 
   pass.draw_quads(
     gpu.Buffer.of(all),

@@ -1,0 +1,69 @@
+import test_tabs { css, wait }
+import ../probe { Probe, polar }
+
+with test_tabs
+
+fn tally(probe: Probe) -> List<Text> { probe.tab.texts(css(".tally dd")) }
+
+fn expected_tally(probe: Probe) -> List<Text> {
+  network = probe.twin.network
+  crossing = network.tiles.count(tile => tile.is_hopping(network.now))
+  ["{crossing}", "{network.taken - network.landed - crossing}", "{network.landed}"]
+}
+
+test "the tally follows the world, at the pace that's chosen" {
+  set_time_limit(2m)
+  var probe = Probe()
+  expect tally(probe) == expected_tally(probe)
+
+  probe.tab.click("Pause")
+  wait(2s)
+  expect tally(probe) == expected_tally(probe)
+
+  probe.tab.click("Play")
+  probe.tab.click("Fast")
+  wait(2100ms)
+  probe.twin.pass(15_750)
+  expect tally(probe) == expected_tally(probe)
+}
+
+test "another constellation starts a new world" {
+  set_time_limit(2m)
+  var probe = Probe()
+  probe.tab.click("Necklace")
+  probe.twin = session.started(:necklace)
+  probe.play(1)
+  expect tally(probe) == expected_tally(probe)
+  expect probe.has_relay(probe.place(19))
+}
+
+test "a tap launches a camera once that's chosen" {
+  set_time_limit(2m)
+  probe = Probe()
+  probe.tab.click("Pause")
+  probe.tab.click("A camera")
+  probe.tap(polar(2.05, 90.0))
+  probe.draw()
+  color = probe.color(polar(2.05, 90.0))
+  expect color.r > 190 and color.r > color.b + 40
+}
+
+test "the keys launch a satellite, move it and retire it" {
+  set_time_limit(2m)
+  probe = Probe()
+  for key in ["p", "l", "down", "down", "right", "right", "right", "right"] { probe.tab.press(key) }
+  probe.draw()
+  expect probe.has_relay(polar(1.9, 20.0))
+
+  probe.tab.press("delete")
+  probe.draw()
+  expect not probe.has_relay(polar(1.9, 20.0))
+}
+
+test "the help opens and closes" {
+  tab = test_tabs.open_tab("/")
+  tab.click("How it works")
+  expect tab.is_visible("Reverse its orbit")
+  tab.click("Close")
+  expect not tab.is_visible("Reverse its orbit")
+}

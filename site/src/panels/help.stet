@@ -1,0 +1,25 @@
+// The dialog that explains what's on the screen.
+import widgets/dialog
+import widgets/shortcuts
+import ../commands
+
+pub view Help() {
+  <dialog.Dialog class="help" aria-label="How it works" on.close={commands.show_help(false)}>
+    <h2 tabindex="-1" autofocus>"How it works"</h2>
+    <p>
+      "The gold satellites are cameras. They take tiles of the sunset as they cross the glowing fan "
+      "of dusk, and each tile has to reach a green ground station."
+    </p>
+    <p>
+      "A faint line is a link that's open. It needs a clear view past the planet, within radio "
+      "range, and it carries one tile at a time. The squares over a satellite are its memory."
+    </p>
+    <p>
+      "Orbits are predictable, so each tile is booked all the way down, on the earliest route that "
+      "has room. If you move anything, every tile is booked again. A beam that you cut loses "
+      "nothing, since the sender keeps its tile until the next holder has it."
+    </p>
+    <shortcuts.Sheet commands={commands.all}/>
+    <footer><button on.click={commands.show_help(false)}>"Close"</button></footer>
+  </dialog.Dialog>
+}
