@@ -28,6 +28,29 @@ canvas { display: block; }
 .segmented [aria-pressed=true] { background: #ffffff24; color: #ffe2b8; }
 .playback .icon { background: #0a0b1a99; }
 
+.role-camera { color: #ffcf87; }
+.role-relay { color: #dbe6ff; }
+.role-station { color: #8af0d2; }
+
+.inspector { display: flex; flex-direction: column; min-height: 0; }
+.inspector header { display: flex; align-items: start; margin-bottom: 10px; }
+.inspector hgroup { flex: 1; min-width: 0; margin: 0; }
+.inspector h2 { margin: 0; font: italic 500 22px/32px Georgia, "Times New Roman", serif; }
+.inspector hgroup p { margin: 0; font-size: 13px; white-space: nowrap; color: var(--faint); }
+.inspector .hint { font-size: 12px; }
+
+.axis, .track { display: grid; align-items: center; font-size: 12px; }
+.axis { grid-template-columns: 58px 1fr auto; color: var(--faint); }
+.tracks { min-height: 0; overflow-y: auto; scrollbar-width: thin; }
+.track { grid-template-columns: 58px 1fr; }
+.track button { min-height: 0; height: 17px; padding: 0; font-size: 12px; text-align: left; }
+.track.idle button { opacity: 0.55; }
+.track svg { width: 100%; height: 9px; border-radius: 2px; background: #ffffff0a; }
+.contact { fill: #36507f; }
+.memory { margin-top: 8px; line-height: 1.3; color: var(--faint); }
+.memory b { display: block; font-weight: 400; color: #fff; }
+.memory svg { height: 32px; fill: #e9b36f; }
+
 .ground { display: grid; justify-content: center; gap: 6px; padding: 10px 8px; border-top: 1px solid var(--line); }
 #panorama { width: calc(100vw - 16px); aspect-ratio: 6 / 1; border-radius: 6px; }
 .progress { display: flex; gap: 12px; margin: 0; font-size: 13px; }
@@ -35,12 +58,18 @@ canvas { display: block; }
 .help { width: min(38rem, 100vw - 24px); }
 .help h2 { outline: none; }
 
-/* In a wide window the sky fills the top, and the panels lie over its two sides. */
+/* In a wider window, the panels go on the two sides of the sky. */
 @media (min-width: 960px) and (min-height: 560px) {
   main { height: 100dvh; grid-template: auto minmax(0, 1fr) auto / 290px minmax(0, 1fr) 290px; }
-  #sky { grid-area: 1 / 1 / 3 / 4; height: 100%; min-height: 0; }
+  #sky { grid-area: 1 / 2 / 3 / 3; height: 100%; min-height: 0; }
   .title { grid-area: 1 / 1; z-index: 1; padding: 20px 0 0 20px; pointer-events: none; }
   .controls { grid-area: 2 / 1; z-index: 1; align-self: end; padding: 0 16px 16px 20px; }
+  .inspector { grid-area: 1 / 3 / 3 / 4; z-index: 1; padding: 16px 20px 16px 0; }
   .ground { grid-area: 3 / 1 / 4 / 4; }
   #panorama { width: min(100vw - 40px, 120dvh); }
+}
+
+/* When the orbits would clear the panels anyway, the sky runs on behind them. */
+@media (min-width: 1150px) and (min-height: 560px) and (min-aspect-ratio: 29 / 20) {
+  #sky { grid-area: 1 / 1 / 3 / 4; }
 }

@@ -13,6 +13,7 @@ import ./draw/scene
 import ./hand
 import ./panels/controls { Controls, Title }
 import ./panels/help { Help }
+import ./panels/inspector { Inspector }
 import ./session
 
 var sky_canvas: HTMLCanvasElement? = none
@@ -84,6 +85,7 @@ view Page() {
       <Progress/>
     </footer>
     <Controls/>
+    <Inspector/>
     if @has_gpu == false {
       <p class="alert no-gpu">"This page needs a browser that has WebGPU."</p>
     }

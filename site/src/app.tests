@@ -61,7 +61,7 @@ test "a beam leaves a thread behind it" {
 
 test "a satellite shows a filled square for each tile that it holds, even one that it's sending" {
   set_time_limit(2m)
-  var probe = Probe(1400, 1000)
+  var probe = Probe(1500, 1000)
   probe.play(1)
   for node in 0..6 {
     (at, up) = (probe.place(node), probe.place(node).normalize_or_zero())

@@ -11,7 +11,7 @@ pub data Probe { tab: BrowserTab, twin: World, sky_size: Vec2<F64> }
 
 // There are ten frames a second, and so four in a beat. Only the frames that are looked at are
 // drawn, since the GPU is a slow one.
-pub fn Probe.new(width: Int = 1000, height: Int = 700) -> Probe {
+pub fn Probe.new(width: Int = 1200, height: Int = 700) -> Probe {
   tab = open_blank_tab()
   tab.add_gpu()
   tab.resize(width, height)

@@ -18,7 +18,10 @@ pub var constellation = Constellation.loom
 pub var world = started(:loom)
 pub var pace = Pace.steady
 pub var is_paused = false
-var chosen: Node? = none
+var chosen: Node? = fleet.with_role(:station).first()
+
+// This changes once a beat, where the world changes on every frame.
+pub live network = @world.network
 
 // A node stops being selected when it leaves the sky.
 pub live selected = if @chosen is some(node) and @world.network.sky.has(node) {
@@ -36,7 +39,7 @@ pub fn started(constellation: Constellation) -> World {
 pub fn restart(constellation: Constellation) {
   @constellation = constellation
   @world = started(constellation)
-  @chosen = none
+  @chosen = @world.network.sky.placed().last()?.0
 }
 
 // ## Time

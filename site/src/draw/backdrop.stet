@@ -38,7 +38,10 @@ fn stars(at: Vec2, view: View, seconds: F32) -> Rgb {
   twinkle = 0.8 + 0.2 * sin(seconds * 1.7 + size * 400)
   spread = max(view.pixel * 0.75, 0.005)
   tint = rgb(0.6, 0.75, 1).mix(rgb(1, 0.8, 0.6), shading.fract(size * 91))
-  tint * (size.powi(20) * twinkle * 0.7 * exp(-(at - star).length_squared() / (spread * spread)))
+
+  // The stars are fainter at the sides, where there are words over them.
+  clear = 0.12 + 0.6 * smoothstep(4.2, 2.6, abs(at.x))
+  tint * (size.powi(20) * twinkle * clear * exp(-(at - star).length_squared() / (spread * spread)))
 }
 
 // The part of the sky from which a camera can see the sunset.

@@ -30,7 +30,8 @@ pub view Controls() {
   <section class="controls" aria-label="Controls">
     <p class="hint">
       <b>"Drag"</b>
-      " a satellite, an orbit or a station. "
+      " a satellite, an orbit or a station."
+      <br/>
       <b>"Tap"</b>
       " the planet to build a station, or the sky to launch:"
     </p>
