@@ -52,8 +52,19 @@ canvas { display: block; }
 .memory svg { height: 32px; fill: #e9b36f; }
 
 .ground { display: grid; justify-content: center; gap: 6px; padding: 10px 8px; border-top: 1px solid var(--line); }
-#panorama { width: calc(100vw - 16px); aspect-ratio: 6 / 1; border-radius: 6px; }
-.progress { display: flex; gap: 12px; margin: 0; font-size: 13px; }
+#panorama { width: calc(100vw - 16px); aspect-ratio: 6 / 1; border-radius: 6px; cursor: pointer; }
+
+/* The caption keeps one size as its words change, so that nothing else has to move. */
+.caption { display: grid; gap: 2px 20px; align-content: start; width: 0; min-width: 100%; height: 84px; overflow: hidden; font-size: 13px; line-height: 20px; }
+.progress { display: flex; gap: 12px; margin: 0; white-space: nowrap; }
+.route { color: var(--faint); }
+.route ol, .route li { display: inline; margin: 0; padding: 0; }
+.route ol { margin-inline: 8px; }
+.route li { display: inline-block; }
+.route li + li::before { content: "→"; margin-inline: 5px; color: #69708f; }
+.route small { font-size: 12px; color: var(--faint); }
+.route .current { text-shadow: 0 0 8px currentColor; text-decoration: underline; text-underline-offset: 4px; }
+.outcome { display: inline-block; color: #c4ebff; font-variant-numeric: tabular-nums; }
 
 .help { width: min(38rem, 100vw - 24px); }
 .help h2 { outline: none; }
@@ -67,6 +78,9 @@ canvas { display: block; }
   .inspector { grid-area: 1 / 3 / 3 / 4; z-index: 1; padding: 16px 20px 16px 0; }
   .ground { grid-area: 3 / 1 / 4 / 4; }
   #panorama { width: min(100vw - 40px, 120dvh); }
+  .caption { grid-template-columns: auto minmax(0, 1fr); height: 20px; overflow: visible; }
+  .route { display: flex; justify-content: end; overflow: hidden; white-space: nowrap; }
+  .route ol { overflow: hidden; text-overflow: ellipsis; }
 }
 
 /* When the orbits would clear the panels anyway, the sky runs on behind them. */

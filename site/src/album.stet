@@ -85,8 +85,3 @@ pub fn Album.turn_page(edit self, now: Beat) {
   @sunset += 1
   @finished = if @landed_count() == tiles_per_sunset { now } else { none }
 }
-
-// How many beats a tile spent waiting aboard, apart from the one in which it was taken.
-pub fn Journey.beats_waited(self, now: Beat) -> Int {
-  max((@landed else now) - @taken - 1 - @hops.size, 0)
-}

@@ -10,7 +10,9 @@ import ./draw/highlights { Highlights }
 import ./draw/panorama { Painting }
 import ./draw/planet
 import ./draw/scene
+import ./following
 import ./hand
+import ./panels/caption { Caption }
 import ./panels/controls { Controls, Title }
 import ./panels/help { Help }
 import ./panels/inspector { Inspector }
@@ -46,18 +48,29 @@ task play {
     session.pass((now - last_frame).clamp(0.0, 250.0) / 1000.0)
     last_frame = now
     hand.carry()
+    following.keep_up()
     sunset = session.world.album.sunset
     if painting.sunset != sunset { painting = Painting(sunset) }
 
     graphics.resize_to_display(sky)
     graphics.resize_to_display(ground)
     scene.draw(sky, session.world, highlights(), map)
-    panorama.draw(ground, session.world, painting)
+    panorama.draw(ground, session.world, painting, following.followed?.cell)
   }
 }
 
 fn highlights() -> Highlights {
-  Highlights { selected: session.selected, lit_ring: hand.lit_ring(), ghost: hand.ghost() }
+  Highlights {
+    selected: session.selected,
+    lit_ring: hand.lit_ring(),
+    ghost: hand.ghost(),
+    story: following.followed,
+  }
+}
+
+fn pick_tile(event: PointerEvent) {
+  side = event.width / F64(album.columns)
+  following.pick((event.x / side).to_int_clamped(), (event.y / side).to_int_clamped())
 }
 
 view Page() {
@@ -81,8 +94,9 @@ view Page() {
         role="img"
         aria-label="A panorama of the sunset, made of the tiles that have landed"
         on.mount={@ground_canvas = element}
+        on.pointerdown={pick_tile(event)}
       ></canvas>
-      <Progress/>
+      <Caption/>
     </footer>
     <Controls/>
     <Inspector/>
@@ -93,14 +107,4 @@ view Page() {
     <tooltips.Tooltips/>
     <toasts.ToastList/>
   </main>
-}
-
-view Progress() {
-  live number = session.world.album.sunset + 1
-  live landed = session.world.album.landed_count()
-
-  <p class="progress">
-    <strong>"Sunset {@number}"</strong>
-    <span class="number">"{@landed} of {album.tiles_per_sunset} tiles"</span>
-  </p>
 }

@@ -3,6 +3,7 @@ import ./album
 import ./fleet
 import ./network
 import ./probe { Probe, place_at, polar }
+import ./story
 
 with test_tabs
 
@@ -36,11 +37,16 @@ test "each hop has a beam, which is brighter behind its tile, and an idle link i
   var probe = Probe()
   probe.play(2)
   (sky, hops) = (probe.twin.network.sky, probe.twin.hops())
+  followed = story.of(probe.twin, story.most_eventful(probe.twin) else 0)?.hops else []
   expect hops.size > 5
   for hop in hops {
     (from, to) = (probe.place(hop.from), probe.place(hop.to))
     if (to - from).length() < 1.0 { continue }
-    expect probe.brightest(from.mix(to, 0.2)) > probe.brightest(from.mix(to, 0.88)) > 250
+    (behind, ahead) = (probe.brightest(from.mix(to, 0.2)), probe.brightest(from.mix(to, 0.88)))
+
+    // The dots of the followed tile's route lie over the links that it's booked on.
+    is_dotted = followed.any(booked => (booked.from, booked.to) == (hop.from, hop.to))
+    expect ahead > 250 and (behind > ahead or is_dotted)
   }
 
   // Vesper and Petrel are in the planet's shadow, where nothing has crossed for a while.
@@ -94,9 +100,10 @@ test "the panorama shows the tiles that have landed, and no others" {
 }
 
 test "a finished panorama has its sun in the middle, and then gives way to another" {
-  set_time_limit(2m)
+  set_time_limit(5m)
   var probe = Probe()
-  probe.play(700)
+  probe.speed_up()
+  probe.play(234)
   expect probe.tab.texts(css(".progress > *"))[..2] == ["Sunset 1", "384 of 384 tiles"]
   expect probe.ground_color(24.0, 4.6).b > 240
   first_sky = probe.ground_color(24.0, 1.5)
@@ -104,8 +111,8 @@ test "a finished panorama has its sun in the middle, and then gives way to anoth
 
   // A sunset is painted in the frame that turns to it, so that frame has to be drawn.
   turns = (probe.twin.album.finished else 0) + album.admiring_beats
-  probe.play((turns * 1000 - probe.twin.moment()) / 250)
-  probe.play(10)
+  probe.play((turns * 1000 - probe.twin.moment()).ceil_div(probe.frame_moments))
+  probe.play(4)
 
   // The second sunset has a green sky, where the first had a purple one.
   expect probe.tab.texts(css(".progress strong")) == ["Sunset 2"]

@@ -1,4 +1,4 @@
-// What the keyboard can do, which is all that the pointer can.
+// What the keyboard can do.
 import widgets/shortcuts { Command }
 import ./hand
 import ./orbits { degree }

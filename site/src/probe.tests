@@ -7,7 +7,7 @@ import ./session
 import ./world { World }
 
 // The page, and a twin of its world that says what the page should be showing.
-pub data Probe { tab: BrowserTab, twin: World, sky_size: Vec2<F64> }
+pub data Probe { tab: BrowserTab, twin: World, sky_size: Vec2<F64>, frame_moments: Size = 250 }
 
 // There are ten frames a second, and so four in a beat. Only the frames that are looked at are
 // drawn, since the GPU is a slow one.
@@ -25,7 +25,12 @@ pub fn Probe.new(width: Int = 1200, height: Int = 700) -> Probe {
 pub fn Probe.play(edit self, frames: Size) {
   wait(100ms * (frames - 1))
   @draw()
-  @twin.pass(frames * 250)
+  @twin.pass(frames * @frame_moments)
+}
+
+pub fn Probe.speed_up(edit self) {
+  @tab.click("Fast")
+  @frame_moments = 750
 }
 
 // Draws one frame, and leaves the twin as it is.

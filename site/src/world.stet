@@ -4,6 +4,7 @@ import ./fleet { Node }
 import ./network { Network }
 import ./orbits { Beat, Instant, Orbit, degree, moments_per_beat }
 import ./sky { Sky }
+import ./tiles { Tile }
 
 pub const beat_seconds = 0.4
 
@@ -67,13 +68,16 @@ pub fn World.change_sky(edit self, sky: Sky) {
 
 // The hops that are under way.
 pub fn World.hops(self) -> List<Hop> {
-  (sky, beat) = (@network.sky, @network.now)
-  @network.tiles.filter(tile => tile.is_hopping(beat)).map(tile => {
-    (from, to) = (tile.holder(beat), tile.holder(beat + 1))
-    from_orbit = sky.orbit(from) else panic("a beam has no sender")
-    to_orbit = sky.orbit(to) else panic("a beam has no receiver")
-    Hop { tile: tile.id, beat, from, to, from_orbit, to_orbit }
-  })
+  now = @network.now
+  @network.tiles.filter(tile => tile.is_hopping(now)).map(tile => @hop(tile, now))
+}
+
+// The hop that's booked for a tile in this beat.
+pub fn World.hop(self, tile: Tile, beat: Beat) -> Hop {
+  (from, to) = (tile.holder(beat), tile.holder(beat + 1))
+  from_orbit = @network.sky.orbit(from) else panic("a beam has no sender")
+  to_orbit = @network.sky.orbit(to) else panic("a beam has no receiver")
+  Hop { tile: tile.id, beat, from, to, from_orbit, to_orbit }
 }
 
 fn World.finish_beat(edit self) {

@@ -25,7 +25,9 @@ test "the loom is never still, and finishes a panorama within a minute and a hal
 test "some tiles hop many times, and some wait aboard" {
   world = run_for(:loom, 100)
   expect world.album.journeys.any(journey => journey.hops.size >= 5)
-  expect world.album.journeys.any(journey => journey.beats_waited(world.network.now) >= 5)
+  expect world.album.journeys.any(
+    journey => (journey.landed else 0) - journey.taken > journey.hops.size + 5
+  )
 }
 
 test "a tile is taken by a camera at dusk, and is handed along an unbroken chain to a station" {

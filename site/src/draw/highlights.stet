@@ -1,20 +1,22 @@
-// What's drawn because of the pointer or the selection.
+// What's drawn because of the pointer, the selection or the tile that's followed.
 import gpu
 import graphics { RenderPass }
 import shading { Quad, Vec2, rgb, smoothstep }
 import ../fleet { Node, Role }
 import ../orbits { Orbit, planet_radius }
 import ../sky { radio_range }
+import ../story { Story }
 import ../world { World }
 import ./craft { antenna }
 import ./geometry { View, from_line }
 import ./lights { Circle, Lights }
+import ./trail
 
 // A node that a tap would add.
 pub data Ghost { role: Role, orbit: Orbit }
 
 // `lit_ring` is one of the satellites in the ring that's under the pointer.
-pub data Highlights { selected: Node?, lit_ring: Node?, ghost: Ghost? }
+pub data Highlights { selected: Node?, lit_ring: Node?, ghost: Ghost?, story: Story? }
 
 pub fn Highlights.add_to(self, edit lights: Lights, world: World) {
   if orbit_of(world, @selected) is some(orbit) {
@@ -22,6 +24,7 @@ pub fn Highlights.add_to(self, edit lights: Lights, world: World) {
     lights.add_circle(Circle { center, radius: 0.215, color: rgb(0.3, 0.5, 0.7), width: 0.008 })
   }
 
+  if @story is some(story) { trail.add_to(edit lights, story, world) }
   if orbit_of(world, @lit_ring) is some(orbit) { add_ring(edit lights, orbit, 1) }
   if @ghost is some(ghost) and ghost.role != :station { add_ring(edit lights, ghost.orbit, 0.3) }
 }

@@ -1,12 +1,14 @@
 // The picture on the ground, which has a tile for each one that has landed.
 import browser
 import gpu
-import graphics { Frame, Texture }
+import graphics { Frame, RenderPass, Texture }
 import shading { Camera2d, Quad, Rgb, Vec2, exp, rgb, smoothstep, vec2 }
-import ../album { Album, Journey, columns, rows }
+import ../album { Cell, Journey, columns, rows }
 import ../world { World }
 import ./geometry { View, outside_box }
+import ./lights { Circle, Lights }
 import ./sunset { Sunset }
+import ./trail
 
 const pixels_per_tile = 40
 const background = rgb(0.002, 0.003, 0.008)
@@ -26,17 +28,18 @@ pub fn Painting.new(number: Int) -> Painting {
   Painting { sunset: number, texture }
 }
 
+fn center_of(cell: Cell) -> Vec2 { vec2(F32(cell.column), F32(cell.row)) + 0.5 }
+
 // `age` is the number of beats since the tile landed, and is negative while it's in the sky.
 data Slot { center: Vec2, color: Rgb, age: F32 }
 
 fn Slot.new(journey: Journey, world: World) -> Slot {
-  center = vec2(F32(journey.cell.column), F32(journey.cell.row)) + 0.5
   age = if journey.landed is some(beat) { world.beats_since(beat) } else { -1 }
-  Slot { center, color: sunset.tile_color(journey.cell), age }
+  Slot { center: center_of(journey.cell), color: sunset.tile_color(journey.cell), age }
 }
 
 // The picture's unit is one tile.
-pub fn draw(canvas: HTMLCanvasElement, world: World, painting: Painting) {
+pub fn draw(canvas: HTMLCanvasElement, world: World, painting: Painting, followed: Cell?) {
   frame = Frame.new(canvas)
   size = vec2(F32(columns), F32(rows))
   view = View {
@@ -63,7 +66,22 @@ pub fn draw(canvas: HTMLCanvasElement, world: World, painting: Painting) {
         slot.develop(at, picture * gleam(at, admired), view, opacity)
       },
     )
+    if followed is some(cell) and cell.sunset == painting.sunset { mark(edit pass, cell, view) }
   })
+}
+
+// The followed tile has the same ring round it here as in the sky.
+fn mark(edit pass: RenderPass, cell: Cell, view: View) {
+  var lights = Lights()
+  lights.add_circle(Circle {
+    center: center_of(cell),
+    radius: 0.62,
+    color: trail.color,
+    width: 0.08,
+    glow: 0.2,
+  })
+
+  lights.draw(edit pass, view)
 }
 
 fn empty_grid(at: Vec2, view: View) -> Rgb {

@@ -3,6 +3,7 @@ import icons { Icon }
 import ../commands
 import ../constellations { Constellation }
 import ../fleet { Role }
+import ../following
 import ../hand
 import ../session { Pace }
 
@@ -45,7 +46,7 @@ pub view Controls() {
         <button
           aria-pressed={session.constellation == constellation}
           data-tip={constellation.description}
-          on.click={session.restart(constellation)}
+          on.click={start_again(constellation)}
         >
           {constellation.label}
         </button>
@@ -53,6 +54,11 @@ pub view Controls() {
     </div>
     <Playback/>
   </section>
+}
+
+fn start_again(constellation: Constellation) {
+  session.restart(constellation)
+  following.forget()
 }
 
 view Launcher(role: Role, label: Str) {

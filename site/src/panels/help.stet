@@ -19,6 +19,10 @@ pub view Help() {
       "has room. If you move anything, every tile is booked again. A beam that you cut loses "
       "nothing, since the sender keeps its tile until the next holder has it."
     </p>
+    <p>
+      "The ring follows one tile, and the dots are the route that's booked for it. Tap any tile in "
+      "the panorama to see the way that it came."
+    </p>
     <shortcuts.Sheet commands={commands.all}/>
     <footer><button on.click={commands.show_help(false)}>"Close"</button></footer>
   </dialog.Dialog>

@@ -1,0 +1,40 @@
+import test_tabs { css }
+import ./fleet
+import ./probe { Probe, place_at }
+
+with test_tabs
+
+test "a tap in the panorama tells that tile's story, and draws the way that it came" {
+  set_time_limit(2m)
+  var probe = Probe()
+  journey = probe.twin.album.journey(0) else panic("the first tile hasn't been taken")
+  crossings = journey.hops.map(hop => {
+    middle = hop.beat * 1000 + 500
+    place_at(hop.from_orbit, middle).mix(place_at(hop.to_orbit, middle), 0.5)
+  })
+
+  probe.tab.click("Pause")
+  probe.draw()
+  before = crossings.map(at => probe.brightest(at))
+  side = probe.tab.bounding_box(css("#panorama")).width / 48.0
+  (column, row) = (F64(journey.cell.column) + 0.5, F64(journey.cell.row) + 0.5)
+  probe.tab.point_at(css("#panorama"), column * side, row * side)
+  probe.tab.pointer_down()
+  probe.tab.pointer_up()
+  probe.draw()
+
+  // This tile never had to wait, so it took one beat in the camera and one for each hop.
+  names = [fleet.name(journey.camera)] + journey.hops.map(hop => fleet.name(hop.to))
+  expect probe.tab.texts(css(".route li")) == names and names.size == 6
+  expect probe.tab.texts(css(".route > span")) == ["Tile 1", "took 2.4 s"]
+  for index, at in crossings { expect probe.brightest(at) > before[index] + 40 }
+}
+
+test "a tile that has no way down says so" {
+  set_time_limit(2m)
+  probe = Probe()
+  probe.draw()
+  expect probe.tab.texts(css(".outcome"))[0].starts_with("lands in ")
+  probe.tab.click("Retire")
+  expect probe.tab.texts(css(".outcome")) == ["no route yet"]
+}

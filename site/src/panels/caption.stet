@@ -1,0 +1,50 @@
+// The words under the panorama: how far on it is, and the story of the tile that's followed.
+import ../album
+import ../fleet
+import ../following
+import ../session
+import ../story { Story }
+import ../wording
+
+pub view Caption() {
+  <div class="caption">
+    <Progress/>
+    if following.followed is some(story) { <Route story={story}/> }
+  </div>
+}
+
+view Progress() {
+  live number = session.world.album.sunset + 1
+  live landed = session.world.album.landed_count()
+
+  <p class="progress">
+    <strong>"Sunset {@number}"</strong>
+    <span class="number">"{@landed} of {album.tiles_per_sunset} tiles"</span>
+  </p>
+}
+
+view Route(story: Story) {
+  live now = session.network.now
+
+  <div class="route">
+    <span>"Tile {story.tile % album.tiles_per_sunset + 1}"</span>
+    <ol>
+      for index, stay in story.stays(@now) key index {
+        <li class="role-{fleet.role(stay.node).name}" class.current={stay.is_current}>
+          {fleet.name(stay.node)}
+          if stay.wait > 0 { <small>" waits {wording.seconds(stay.wait)}"</small> }
+        </li>
+      }
+    </ol>
+    <span class="outcome">{outcome(story, @now)}</span>
+  </div>
+}
+
+fn outcome(story: Story, now: Int) -> Text {
+  lands = story.lands else return "no route yet"
+  if lands > now {
+    "lands in {wording.seconds(lands - now)}"
+  } else {
+    "took {wording.seconds(lands - story.taken)}"
+  }
+}
