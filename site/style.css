@@ -13,6 +13,7 @@ canvas { display: block; }
 
 .title h1 { margin: 0; font: italic 500 28px/1.1 Georgia, "Times New Roman", serif; letter-spacing: 0; color: #ffe2b8; }
 .title p { margin: 8px 0 0; color: #d5d3e6; }
+.title .advice { color: #ffcf87; font-size: 13px; }
 
 .tally { display: flex; gap: 8px; margin: 14px 0 0; }
 .tally div { flex: 1; display: flex; flex-direction: column-reverse; }

@@ -26,11 +26,12 @@ pub data Journey {
 }
 
 // `sunset` is the panorama on show. `journeys` has its tiles, and then those of the next, in the
-// order of their ids.
+// order of their ids. `fastest` is the fewest beats that a panorama has taken to come down.
 pub type Album {
   pub readonly sunset: Int = 0,
   pub readonly journeys: List<Journey> = [],
   pub readonly finished: Beat? = none,
+  pub readonly fastest: Int? = none,
 }
 
 pub fn Album.new() -> Album { Album {} }
@@ -74,7 +75,18 @@ pub fn Album.note_hop(edit self, hop: Hop) { @journeys[@index_of(hop.tile)].hops
 
 pub fn Album.note_landing(edit self, tile: Size, beat: Beat) {
   @journeys[@index_of(tile)].landed = beat
-  if @finished is none and @landed_count() == tiles_per_sunset { @finished = beat }
+  if @finished is none and @landed_count() == tiles_per_sunset { @finish(beat) }
+}
+
+// The beats from the first of this panorama's tiles being taken to the last one landing.
+pub fn Album.duration(self) -> Int? {
+  if @finished is none { return none }
+  (try @on_show().filter_map(journey => journey.landed).max()) - @journeys[0].taken
+}
+
+fn Album.finish(edit self, beat: Beat) {
+  @finished = beat
+  if @duration() is some(beats) { @fastest = min(beats, @fastest else beats) }
 }
 
 // Moves on to the next sunset, once this one has been finished for a while.
@@ -83,5 +95,6 @@ pub fn Album.turn_page(edit self, now: Beat) {
   if now < finished + admiring_beats { return }
   @journeys.remove_range(0, tiles_per_sunset)
   @sunset += 1
-  @finished = if @landed_count() == tiles_per_sunset { now } else { none }
+  @finished = none
+  if @landed_count() == tiles_per_sunset { @finish(now) }
 }

@@ -38,3 +38,15 @@ test "a panorama that was finished out of sight is still shown, and then turned"
   album.turn_page(122)
   expect (album.sunset, album.finished) == (2, none)
 }
+
+test "the fastest panorama is remembered" {
+  var album = Album()
+  for sunset, beat in [90, 60, 70] {
+    expect album.duration() is none
+    take_and_land(edit album, ids(sunset * 384, sunset * 384 + 384), beat)
+    expect album.duration() == beat
+    album.turn_page(1000)
+  }
+
+  expect album.fastest == 60
+}

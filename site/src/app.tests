@@ -104,7 +104,10 @@ test "a finished panorama has its sun in the middle, and then gives way to anoth
   var probe = Probe()
   probe.speed_up()
   probe.play(234)
-  expect probe.tab.texts(css(".progress > *"))[..2] == ["Sunset 1", "384 of 384 tiles"]
+
+  // The first tile was taken in beat 1.
+  time = "{(F64((probe.twin.album.finished else 0) - 1) * 0.4).to_fixed(0)} s"
+  expect probe.tab.texts(css(".progress > *")) == ["Sunset 1", "came down in {time}", "Best {time}"]
   expect probe.ground_color(24.0, 4.6).b > 240
   first_sky = probe.ground_color(24.0, 1.5)
   expect first_sky.r > first_sky.g

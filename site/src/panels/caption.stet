@@ -16,10 +16,17 @@ pub view Caption() {
 view Progress() {
   live number = session.world.album.sunset + 1
   live landed = session.world.album.landed_count()
+  live duration = session.world.album.duration()
+  live fastest = session.world.album.fastest
 
   <p class="progress">
     <strong>"Sunset {@number}"</strong>
-    <span class="number">"{@landed} of {album.tiles_per_sunset} tiles"</span>
+    if @duration is some(beats) {
+      <span class="number">"came down in {wording.seconds(beats)}"</span>
+    } else {
+      <span class="number">"{@landed} of {album.tiles_per_sunset} tiles"</span>
+    }
+    if @fastest is some(beats) { <span class="muted">"Best {wording.seconds(beats)}"</span> }
   </p>
 }
 

@@ -1,5 +1,6 @@
 // The panel that has the title, the tally and the controls for the whole sky.
 import icons { Icon }
+import ../advice
 import ../commands
 import ../constellations { Constellation }
 import ../fleet { Role }
@@ -12,6 +13,7 @@ pub view Title() {
     <h1>"Handed Across the Sky"</h1>
     <p>"Cameras photograph the sunset, and hand it down to the ground one tile at a time."</p>
     <Tally/>
+    <p class="advice" role="status">{advice.for_network(session.network) else ""}</p>
   </header>
 }
 

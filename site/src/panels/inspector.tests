@@ -40,4 +40,5 @@ test "a station retires at once, and a satellite that has tiles stays for them" 
   tab.click("Harbor")
   tab.click("Retire")
   expect tab.is_visible("Tap a satellite or a station to see its timetable.")
+  expect tab.is_visible("There's nowhere to land. Tap the planet to build a station.")
 }
