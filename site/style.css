@@ -13,7 +13,10 @@ canvas { display: block; }
 
 .title h1 { margin: 0; font: italic 500 28px/1.1 Georgia, "Times New Roman", serif; letter-spacing: 0; color: #ffe2b8; }
 .title p { margin: 8px 0 0; color: #d5d3e6; }
-.title .advice { color: #ffcf87; font-size: 13px; }
+
+/* The advice takes no room, so that the sky doesn't move under a finger when it appears. */
+.title { position: relative; }
+.title .advice { position: absolute; top: 100%; max-width: 270px; font-size: 13px; color: #ffcf87; pointer-events: none; }
 
 .tally { display: flex; gap: 8px; margin: 14px 0 0; }
 .tally div { flex: 1; display: flex; flex-direction: column-reverse; }
@@ -56,24 +59,26 @@ canvas { display: block; }
 #panorama { width: calc(100vw - 16px); aspect-ratio: 6 / 1; border-radius: 6px; cursor: pointer; }
 
 /* The caption keeps one size as its words change, so that nothing else has to move. */
-.caption { display: grid; gap: 2px 20px; align-content: start; width: 0; min-width: 100%; height: 84px; overflow: hidden; font-size: 13px; line-height: 20px; }
+.caption { display: grid; gap: 2px 20px; align-content: start; width: 0; min-width: 100%; height: 68px; overflow: hidden; font-size: 13px; line-height: 20px; }
 .progress { display: flex; gap: 12px; margin: 0; white-space: nowrap; }
 .route { color: var(--faint); }
 .route ol, .route li { display: inline; margin: 0; padding: 0; }
 .route ol { margin-inline: 8px; }
 .route li { display: inline-block; }
-.route li + li::before { content: "→"; margin-inline: 5px; color: #69708f; }
+.route li + li::before { content: "→"; display: inline-block; text-shadow: none; margin-inline: 5px; color: #69708f; }
 .route small { font-size: 12px; color: var(--faint); }
 .route .current { text-shadow: 0 0 8px currentColor; text-decoration: underline; text-underline-offset: 4px; }
 .outcome { display: inline-block; color: #c4ebff; font-variant-numeric: tabular-nums; }
 
 .help { width: min(38rem, 100vw - 24px); }
 .help h2 { outline: none; }
+.help p { color: inherit; }
+.help .shortcuts { display: block; columns: 2 15rem; font-size: 13px; }
 
 /* In a wider window, the panels go on the two sides of the sky. */
 @media (min-width: 960px) and (min-height: 560px) {
   main { height: 100dvh; grid-template: auto minmax(0, 1fr) auto / 290px minmax(0, 1fr) 290px; }
-  #sky { grid-area: 1 / 2 / 3 / 3; height: 100%; min-height: 0; }
+  #sky { grid-area: 1 / 2 / 3 / 3; height: 100%; min-height: 0; mask: linear-gradient(90deg, #0000, #000 28px calc(100% - 28px), #0000); }
   .title { grid-area: 1 / 1; z-index: 1; padding: 20px 0 0 20px; pointer-events: none; }
   .controls { grid-area: 2 / 1; z-index: 1; align-self: end; padding: 0 16px 16px 20px; }
   .inspector { grid-area: 1 / 3 / 3 / 4; z-index: 1; padding: 16px 20px 16px 0; }
@@ -86,5 +91,5 @@ canvas { display: block; }
 
 /* When the orbits would clear the panels anyway, the sky runs on behind them. */
 @media (min-width: 1150px) and (min-height: 560px) and (min-aspect-ratio: 29 / 20) {
-  #sky { grid-area: 1 / 1 / 3 / 4; }
+  #sky { grid-area: 1 / 1 / 3 / 4; mask: none; }
 }

@@ -1,5 +1,7 @@
+import shading
 import test_tabs { css, open_tab, wait }
 import ./album
+import ./draw/sunset { Sunset }
 import ./fleet
 import ./network
 import ./probe { Probe, place_at, polar }
@@ -99,6 +101,16 @@ test "the panorama shows the tiles that have landed, and no others" {
     == ["{probe.twin.album.landed_count()} of 384 tiles"]
 }
 
+// Whether three tiles in the middle of the panorama have this sunset's colors.
+fn shows_sunset(probe: Probe, number: Int) -> Bool {
+  [(24.5, 0.5), (23.5, 2.5), (24.5, 3.5)].all(((column, row)) => {
+    shown = probe.ground_color(column, row)
+    real = Sunset(number).color_at(shading.vec2(F32(column), F32(row)) / 8).to_srgb() * 255
+    (F32(shown.r) - real.r).abs() + (F32(shown.g) - real.g).abs() + (F32(shown.b) - real.b).abs()
+      < 30
+  })
+}
+
 test "a finished panorama has its sun in the middle, and then gives way to another" {
   set_time_limit(5m)
   var probe = Probe()
@@ -109,18 +121,14 @@ test "a finished panorama has its sun in the middle, and then gives way to anoth
   time = "{(F64((probe.twin.album.finished else 0) - 1) * 0.4).to_fixed(0)} s"
   expect probe.tab.texts(css(".progress > *")) == ["Sunset 1", "came down in {time}", "Best {time}"]
   expect probe.ground_color(24.0, 4.6).b > 240
-  first_sky = probe.ground_color(24.0, 1.5)
-  expect first_sky.r > first_sky.g
+  expect shows_sunset(probe, 0) and not shows_sunset(probe, 1)
 
   // A sunset is painted in the frame that turns to it, so that frame has to be drawn.
   turns = (probe.twin.album.finished else 0) + album.admiring_beats
   probe.play((turns * 1000 - probe.twin.moment()).ceil_div(probe.frame_moments))
   probe.play(4)
-
-  // The second sunset has a green sky, where the first had a purple one.
   expect probe.tab.texts(css(".progress strong")) == ["Sunset 2"]
-  second_sky = probe.ground_color(24.0, 1.5)
-  expect second_sky.g > second_sky.r
+  expect shows_sunset(probe, 1) and not shows_sunset(probe, 0)
 }
 
 test "a browser without WebGPU is told so" {
@@ -136,4 +144,16 @@ test "the picture comes back after the GPU is lost" {
   probe.tab.set_gpu_drawing(true)
   wait(500ms)
   expect probe.brightness(polar(0.7, 180.0)) > 250
+}
+
+test "the page fits a phone, and keeps its panels off the orbits in a wide window" {
+  tab = open_tab("/")
+  tab.resize(390, 800)
+  expect not tab.overflows_horizontally(css("html"))
+  for (width, height) in [(960, 560), (1024, 768), (1160, 800), (1440, 800)] {
+    tab.resize(width, height)
+    (sky, inspector) = (tab.bounding_box(css("#sky")), tab.bounding_box(css(".inspector")))
+    expect sky.x + (sky.width + min(sky.width, sky.height) * 2.5 / 2.68) / 2.0 <= inspector.x
+    expect not tab.bounding_box(css(".title")).overlaps(tab.bounding_box(css(".controls")))
+  }
 }

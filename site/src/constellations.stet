@@ -5,7 +5,7 @@ import ./sky { Sky }
 
 pub table Constellation | label: Str | description: Str {
   loom                  | "Loom"     | "Three rings that turn against each other"
-  necklace              | "Necklace" | "One close ring, where tiles go hand to hand"
+  necklace              | "Necklace" | "One wide ring, where tiles go hand to hand"
   ferries               | "Ferries"  | "A few satellites, and long waits aboard"
   bare                  | "Bare"     | "Two cameras and one station, to build on"
 }
@@ -20,7 +20,7 @@ pub fn Constellation.sky(self) -> Sky {
       add_station(edit sky, 60)
     }
     :necklace => {
-      add_ring(edit sky, 7800, true, 0, List.filled_by(16, k => if k % 4 == 0 {
+      add_ring(edit sky, 13_600, true, 0, List.filled_by(18, k => if k % 3 == 0 {
         :camera
       } else {
         :relay
@@ -33,7 +33,6 @@ pub fn Constellation.sky(self) -> Sky {
       add_ring(edit sky, 10_400, true, 200, [:relay, :relay])
       add_ring(edit sky, 13_400, false, 300, [:camera, :camera, :camera, :camera])
       add_station(edit sky, 20)
-      add_station(edit sky, 150)
     }
     :bare => {
       add_ring(edit sky, 10_000, true, 210, [:camera, :camera])

@@ -26,9 +26,9 @@ fn palette(zenith: u32, high: u32, low: u32, glow: u32, cloud: u32) -> Palette {
 
 const palettes = [
   palette(0x1b2a72, 0x9440a0, 0xff5f4a, 0xffc04a, 0xff7a6b),
-  palette(0x06476e, 0x2f9fa8, 0xffa24f, 0xffe07a, 0xff8d4f),
+  palette(0x04306b, 0x1673b8, 0xff7a3d, 0xffd24f, 0xff7a3a),
   palette(0x251259, 0x6a2fb8, 0xf5428c, 0xff9a52, 0xff5fa8),
-  palette(0x143a8c, 0x6d7fe0, 0xff94a8, 0xffd9a0, 0xffa9b8),
+  palette(0x10307f, 0x5560d8, 0xff6f9a, 0xffc98a, 0xff8fa8),
   palette(0x2a1040, 0xa8204a, 0xff5a1f, 0xffb62e, 0xff5a36),
 ]
 
@@ -103,7 +103,7 @@ fn Sunset.above_water(self, at: Vec2) -> Rgb {
     peaks = billows(vec2(at.x * (1.5 + nearness * 0.5), @seed + nearness * 23), 5)
     top = waterline - (peaks - 0.2) * (valley * (0.62 - nearness * 0.34) + 0.05 - nearness * 0.07)
     mist = smoothstep(top, waterline + 0.1, at.y) * 0.22
-    rock = (@colors.zenith * 0.25).mix(haze.mix(@colors.high, 0.4), 0.36 - nearness * 0.33 + mist)
+    rock = (@colors.zenith * 0.25).mix(haze.mix(@colors.high, 0.6), 0.36 - nearness * 0.33 + mist)
     color = color.mix(rock, smoothstep(-0.002, 0.002, at.y - top))
   }
 
