@@ -46,18 +46,29 @@ pub type Network {
 
 pub fn Network.new(sky: Sky) -> Network { Network { sky } }
 
-pub fn keeps_to_timetable(tile: Tile, sky: Sky, beat: Beat) -> Bool {
-  not tile.is_hopping(beat) or sky.is_open(tile.holder(beat), tile.holder(beat + 1), beat)
+spec fn keeps_to_timetable(tile: Tile, sky: Sky, beat: Beat) -> Bool {
+  tile.holder(beat) == tile.holder(beat + 1)
+    or sky.is_open(tile.holder(beat), tile.holder(beat + 1), beat)
 }
 
 // How many tiles take up a node's memory during a beat.
 pub fn load(tiles: [Tile], node: Node, beat: Beat) -> Int {
+  claim result == tiles.count(tile => tile.holder(beat) == node or tile.holder(beat + 1) == node)
+
   tiles.count(tile => tile.occupies(node, beat))
 }
 
 // How many tiles are on the link between two nodes during a beat.
 pub fn traffic(tiles: [Tile], a: Node, b: Node, beat: Beat) -> Int {
+  claim if a != b {
+    result == tiles.count(tile => goes(tile, a, b, beat) or goes(tile, b, a, beat))
+  }
+
   tiles.count(tile => tile.crosses(a, b, beat))
+}
+
+spec fn goes(tile: Tile, from: Node, to: Node, beat: Beat) -> Bool {
+  tile.holder(beat) == from and tile.holder(beat + 1) == to
 }
 
 pub fn Network.has_room(self, node: Node, beat: Beat) -> Bool {
@@ -66,6 +77,15 @@ pub fn Network.has_room(self, node: Node, beat: Beat) -> Bool {
 
 pub fn Network.can_send(self, from: Node, to: Node, beat: Beat) -> Bool {
   @sky.is_open(from, to, beat) and not @sky.is_retiring(to) and traffic(@tiles, from, to, beat) == 0
+}
+
+// Whatever has been booked, the planet is never between a tile's sender and its receiver.
+pub proof fn beams_miss_the_planet(network: Network, beat: Beat) {
+  require network.now <= beat < last_beat
+  claim every tile in network.tiles {
+    tile.holder(beat) == tile.holder(beat + 1)
+      or network.sky.stay_in_sight(tile.holder(beat), tile.holder(beat + 1), beat)
+  }
 }
 
 // ## Taking a picture
@@ -116,6 +136,7 @@ pub fn Network.book(edit self, index: Size) -> Bool {
   }
 
   claim @tiles[index].id == before.id and @tiles[index].holder(@now) == before.holder(@now)
+  claim @tiles[index].holder(@now + 1) == before.holder(@now + 1)
   claim @tiles == (old @tiles).with_item_at(index, @tiles[index])
 
   tile = @tiles[index]
@@ -156,6 +177,16 @@ pub fn Network.rearrange(edit self, sky: Sky) -> Bool {
   claim @tiles.size == old @tiles.size
   claim every i, tile in old @tiles {
     @tiles[i].id == tile.id and @tiles[i].holder(@now) == tile.holder(@now)
+  }
+
+  // A tile only ever goes on to the node that it was already being sent to.
+  claim every i, tile in old @tiles {
+    spec sender = tile.holder(@now)
+    spec receiver = tile.holder(@now + 1)
+    if result {
+      @tiles[i].holder(@now + 1)
+        == if sky.is_open(sender, receiver, @now) { receiver } else { sender }
+    }
   }
 
   now = @now

@@ -15,7 +15,12 @@ pub fn Tile.parked(id: Size, node: Node, beat: Beat) -> Tile {
 // The beat in which it's first at its last stop.
 pub fn Tile.ends(self) -> Int { @starts + @stops.size - 1 }
 
-pub fn Tile.holder(self, beat: Size) -> Node { @stops[(beat - @starts).clamp(0, @stops.size - 1)] }
+pub fn Tile.holder(self, beat: Size) -> Node {
+  claim if @starts <= beat <= @ends() { result == @stops[beat - @starts] }
+  claim if beat >= @ends() { result == @stops.last() }
+
+  @stops[(beat - @starts).clamp(0, @stops.size - 1)]
+}
 
 pub fn Tile.has_route(self) -> Bool { fleet.is_station(@stops[@stops.size - 1]) }
 
