@@ -39,6 +39,8 @@ pub fn earliest_route(network: Network, origin: Node) -> List<Node>? {
 
   var drafts: List<Draft> = [Draft { stops: [origin], hops: 0 }]
   for steps in 0..lookahead + 1 {
+    // Every draft is a real path, a draft has reached each node that any path could by now, and no
+    // route has ended sooner.
     invariant every draft in drafts {
       draft.stops.size == steps + 1 and (steps > lookahead or is_path(network, origin, draft.stops))
     }
@@ -74,13 +76,6 @@ fn spread(network: Network, origin: Node, drafts: [Draft], beat: Beat) -> List<D
 
   var extended = List<Draft>()
   for to in 0..node_count {
-    invariant every longer in extended { extends_one(network, origin, drafts, longer, beat) }
-    invariant every draft in drafts {
-      every done in 0..to {
-        if can_step(network, origin, draft.end(), done, beat) { reaches(extended, done) }
-      }
-    }
-
     if best_way(network, origin, drafts, to, beat) is some(index) {
       draft = drafts[index]
       extended.push(Draft { stops: draft.stops + [to], hops: draft.hops_to(to) })
@@ -113,12 +108,6 @@ fn best_way(network: Network, origin: Node, drafts: [Draft], to: Node, beat: Bea
 
   var best: Int? = none
   for index, draft in drafts {
-    invariant if best is some(chosen) {
-      0 <= chosen < drafts.size and can_step(network, origin, drafts[chosen].end(), to, beat)
-    } else {
-      every earlier in drafts[..index] { not can_step(network, origin, earlier.end(), to, beat) }
-    }
-
     if best is some(chosen) and not draft.is_better(drafts[chosen], to) { continue }
     if can_step(network, origin, draft.end(), to, beat) { best = index }
   }

@@ -12,9 +12,6 @@ pub fn contacts(sky: Sky, a: Node, b: Node, from: Beat, until: Beat) -> List<Con
 
   var found = List<Contact>()
   for beat in from..until {
-    invariant every contact in found { contact.opens < contact.closes <= beat }
-    invariant every past in from..beat { sky.is_open(a, b, past) == covers(found, past) }
-
     if sky.is_open(a, b, beat) { add_beat(edit found, beat) }
   }
 

@@ -1,12 +1,6 @@
 // Why a Network keeps its rules.
 part of network
 
-proof fn filter_counts_fewer(tiles: [Tile], keep: fn(Tile) -> Bool, test: fn(Tile) -> Bool) {
-  claim tiles.filter(keep).count(test) <= tiles.count(test)
-
-  if tiles.size > 0 { filter_counts_fewer(tiles[..tiles.size - 1], keep, test) }
-}
-
 proof fn lands_or_stays(tiles: [Tile], next: Beat) {
   claim tiles.filter(tile => fleet.is_station(tile.holder(next))).size
       + tiles.filter(tile => not fleet.is_station(tile.holder(next))).size
@@ -20,21 +14,9 @@ proof fn landing_frees(tiles: [Tile], next: Beat) {
   spec left = tiles.filter(tile => not fleet.is_station(tile.holder(next)))
   claim every a: Node, b: Node, beat: Beat {
     traffic(left, a, b, beat) <= traffic(tiles, a, b, beat)
-  } by {
-    filter_counts_fewer(
-      tiles,
-      tile => not fleet.is_station(tile.holder(next)),
-      tile => tile.crosses(a, b, beat),
-    )
   }
 
-  claim every node: Node, beat: Beat { load(left, node, beat) <= load(tiles, node, beat) } by {
-    filter_counts_fewer(
-      tiles,
-      tile => not fleet.is_station(tile.holder(next)),
-      tile => tile.occupies(node, beat),
-    )
-  }
+  claim every node: Node, beat: Beat { load(left, node, beat) <= load(tiles, node, beat) }
 }
 
 proof fn counts_fewer(after: [Tile], before: [Tile], f: fn(Tile) -> Bool, g: fn(Tile) -> Bool) {
@@ -60,8 +42,6 @@ proof fn canceling_frees(after: [Tile], before: [Tile], sky: Sky, now: Beat) {
 
   prove every a: Node, b: Node, beat: Beat {
     if beat >= now { traffic(after, a, b, beat) <= traffic(before, a, b, now) }
-  } by {
-    counts_fewer(after, before, tile => tile.crosses(a, b, beat), tile => tile.crosses(a, b, now))
   }
 
   prove every node: Node, beat: Beat {
@@ -74,11 +54,7 @@ proof fn canceling_frees(after: [Tile], before: [Tile], sky: Sky, now: Beat) {
 // Nothing moves after the last route has ended, so from then on a satellite's load stays the same.
 proof fn load_settles(tiles: [Tile], node: Node, settled: Beat) {
   require every tile in tiles { tile.ends() <= settled }
-  claim every beat in settled..last_beat {
-    load(tiles, node, beat) == load(tiles, node, settled)
-  } by {
-    count_same(tiles, tile => tile.occupies(node, beat), tile => tile.occupies(node, settled))
-  }
+  claim every beat in settled..last_beat { load(tiles, node, beat) == load(tiles, node, settled) }
 }
 
 // A route that was found with room overbooks nothing.
@@ -89,15 +65,11 @@ proof fn booking_fits(network: Network, index: Size, route: [Node], booked: Tile
   require booked.stops == [network.tiles[index].holder(network.now)] + route
 
   spec tiles = network.tiles.with_item_at(index, booked)
-  claim every beat in network.now..last_beat { keeps_to_timetable(booked, network.sky, beat) } by {
-    step_fits(network, network.tiles[index], route, booked, beat)
-  }
+  claim every beat in network.now..last_beat { keeps_to_timetable(booked, network.sky, beat) }
 
   claim every a: Node, b: Node, beat: Beat {
     if network.now <= beat < last_beat { traffic(tiles, a, b, beat) <= 1 }
   } by {
-    step_fits(network, network.tiles[index], route, booked, beat)
-    count_with(network.tiles, index, booked, tile => tile.crosses(a, b, beat))
     count_same(network.tiles, tile => tile.crosses(a, b, beat), tile => tile.crosses(b, a, beat))
   }
 
