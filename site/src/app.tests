@@ -18,6 +18,16 @@ test "the planet has a day side and a night side, with dusk above it" {
   expect probe.color(polar(1.5, 265.0)).r > probe.color(polar(1.5, 95.0)).r + 30
 }
 
+test "an orbit is drawn as a circle" {
+  set_time_limit(2m)
+  probe = Probe()
+  probe.tab.click("Bare")
+  probe.draw()
+  for degrees in [0.0, 60.0, 150.0] {
+    expect probe.brightest(polar(1.667, degrees)) > probe.brightness(polar(1.7, degrees)) + 40
+  }
+}
+
 test "every satellite and station is drawn where its orbit has taken it, in its own color" {
   set_time_limit(2m)
   var probe = Probe()
@@ -129,6 +139,10 @@ test "a finished panorama has its sun in the middle, and then gives way to anoth
   probe.play(4)
   expect probe.tab.texts(css(".progress strong")) == ["Sunset 2"]
   expect shows_sunset(probe, 1) and not shows_sunset(probe, 0)
+}
+
+test "nothing that a person clicks or types makes the page panic" {
+  open_tab("/").run_random_steps(60)
 }
 
 test "a browser without WebGPU is told so" {

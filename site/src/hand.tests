@@ -1,4 +1,4 @@
-import test_tabs { wait }
+import test_tabs { css, wait }
 import ./probe { Probe, polar }
 
 with test_tabs
@@ -48,6 +48,35 @@ test "a station slides along the ground, however high it's dragged" {
   probe.drag(probe.place(26), polar(2.0, 0.0))
   probe.draw()
   expect probe.has_station(polar(1.075, 0.0)) and not probe.has_station(probe.place(26))
+}
+
+test "a beam that's cut breaks up, and its tile goes back to waiting" {
+  set_time_limit(2m)
+  probe = Probe()
+  probe.tab.click("Pause")
+  expect probe.tab.texts(css(".tally dd")) == ["11", "18", "65"]
+
+  // Three beams end at the station, and one of them is from Ember.
+  probe.drag(probe.place(26), polar(1.0, 270.0))
+  probe.draw()
+  expect probe.tab.texts(css(".tally dd")) == ["8", "21", "65"]
+  (from, to) = (probe.place(3), probe.place(26))
+  dash = probe.brightest(from.mix(to, 0.41))
+  expect dash > 500 and dash > probe.brightest(from.mix(to, 0.473)) + 100
+}
+
+test "a finger drags a satellite, and a second finger doesn't disturb it" {
+  set_time_limit(2m)
+  probe = Probe()
+  (start, end) = (probe.pixel(probe.place(8)), probe.pixel(polar(2.05, 180.0)))
+  other = probe.pixel(polar(0.6, 0.0))
+  probe.tab.finger_down(css("#sky"), start.x, start.y)
+  probe.tab.finger_move(css("#sky"), end.x, end.y)
+  probe.tab.finger_down(css("#sky"), other.x, other.y, finger: 2)
+  probe.tab.finger_move(css("#sky"), other.x + 2.0, other.y, finger: 2)
+  probe.tab.finger_up(finger: 2)
+  probe.draw()
+  expect probe.has_relay(polar(2.05, 180.0)) and not probe.has_station(polar(1.075, 0.24))
 }
 
 test "selecting a satellite lights the sky that it can see" {

@@ -56,7 +56,7 @@ pub fn place_at(orbit: Orbit, moment: Instant) -> Vec2<F64> {
   polar(max(F64(orbit.radius) / 6000.0, 1.075), F64(orbit.angle_at(moment)) / 1e6)
 }
 
-fn Probe.pixel(self, at: Vec2<F64>) -> Vec2<F64> {
+pub fn Probe.pixel(self, at: Vec2<F64>) -> Vec2<F64> {
   @sky_size / 2.0 + at * (min(@sky_size.x, @sky_size.y) / 5.36)
 }
 

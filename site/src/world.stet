@@ -105,7 +105,7 @@ fn World.remove_retired(edit self) {
   }
 }
 
-pub fn sees_sunset(orbit: Orbit, moment: Instant) -> Bool {
+fn sees_sunset(orbit: Orbit, moment: Instant) -> Bool {
   orbits.swing(dusk, orbit.angle_at(moment)).abs() <= dusk_reach
 }
 
