@@ -10,11 +10,11 @@ import ../world { World }
 import ./backdrop
 import ./cargo
 import ./craft { Craft }
+import ./geometry { View }
 import ./highlights { Highlights }
 import ./lights { Circle, Lights }
 import ./loom
 import ./planet
-import ./geometry { View }
 
 pub fn draw(canvas: HTMLCanvasElement, world: World, highlights: Highlights, map: Texture) {
   var frame = Frame.new(canvas)
