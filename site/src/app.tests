@@ -1,6 +1,7 @@
 import shading
 import test_tabs { css, open_tab, wait }
 import ./album
+import ./draw/loom
 import ./draw/sunset { Sunset }
 import ./fleet
 import ./network
@@ -16,6 +17,34 @@ test "the planet has a day side and a night side, with dusk above it" {
   expect probe.brightness(polar(0.7, 180.0)) > 250
   expect probe.brightness(polar(0.7, 0.0)) < 150
   expect probe.color(polar(1.5, 265.0)).r > probe.color(polar(1.5, 95.0)).r + 30
+}
+
+type Terrain = sea | land | cloud
+
+// What's at some places on the day side, once the ground has turned by `degrees`.
+fn terrain(probe: Probe, degrees: F64) -> List<Terrain> {
+  List.filled_by(36, k => {
+    color = probe.color(polar(0.5 + F64(k % 4) * 0.1, 125.0 + F64(k) * 2.0 + degrees))
+    if color.b > color.r + 50 { :sea } else if color.g > color.b + 20 { :land } else { :cloud }
+  })
+}
+
+// The clouds run ahead of the ground, so the places that they hide don't count.
+fn changes(before: [Terrain], after: [Terrain]) -> Int {
+  List
+    .filled_by(before.size, k => [before[k], after[k]])
+    .count(pair => pair.has(:sea) and pair.has(:land))
+}
+
+test "the ground turns with its stations, by 28.8 degrees in 30 beats" {
+  set_time_limit(3m)
+  var probe = Probe()
+  probe.speed_up()
+  probe.play(1)
+  before = terrain(probe, 0.0)
+  probe.play(40)
+  expect changes(before, terrain(probe, 28.8)) == 0
+  expect changes(before, terrain(probe, 0.0)) > 0
 }
 
 test "an orbit is drawn as a circle" {
@@ -65,6 +94,23 @@ test "each hop has a beam, which is brighter behind its tile, and an idle link i
   expect sky.is_open(1, 10, 40) and network.traffic(probe.twin.network.tiles, 1, 10, 40) == 0
   idle = probe.place(1).mix(probe.place(10), 0.25)
   expect probe.brightness(polar(2.6, 0.0)) + 60 < probe.brightest(idle) < 300
+}
+
+test "a tile is a pale square that goes from its sender to its receiver" {
+  set_time_limit(2m)
+  var probe = Probe()
+  for (frames, is_early) in [(1, true), (2, false)] {
+    probe.play(frames)
+    for hop in probe.twin.hops() {
+      (from, to) = (probe.place(hop.from), probe.place(hop.to))
+      at = loom.shuttle(hop, probe.twin).to_f64()
+      expect ((at - from).length() < (at - to).length()) == is_early
+
+      // This is beside the beam, and inside the square.
+      color = probe.color(at + (to - from).normalize_or_zero().perpendicular() * 0.017)
+      expect min(color.r, min(color.g, color.b)) > 135
+    }
+  }
 }
 
 test "a beam leaves a thread behind it" {
