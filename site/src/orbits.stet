@@ -1,5 +1,6 @@
-// Circular orbits, and who can see whom from them. It's all in whole numbers, so that a contact
-// that's predicted now is exactly the one that happens later.
+// Circular orbits, and who can see whom from them. Motion and sight are in whole numbers, so that a
+// contact that's predicted now is exactly the one that happens later.
+import ./horizons { Radius, Reach }
 
 // ## Time
 
@@ -38,7 +39,6 @@ pub const planet_spin = 960
 const skimming_speed = 7400
 
 type Speed = Int where -skimming_speed <= it <= skimming_speed
-type Horizon = Int where 0 <= it <= 70 * degree
 
 pub fn radians(angle: Int) -> F64 { F64(angle).to_radians() / F64(degree) }
 
@@ -58,11 +58,12 @@ pub fn swing(from: Angle, to: Angle) -> Int {
 
 // A steady circle around the planet. A ground station has one too, since the ground turns.
 pub type Orbit {
-  pub readonly radius: Int,
+  pub readonly radius: Radius,
   pub readonly speed: Speed,
-  pub readonly horizon: Horizon,  // How far round the planet the ground can be seen from here.
-  start: Angle,                   // Where it was at moment 0, or would have been.
+  pub readonly horizon: Reach,  // How far round the planet the ground can be seen from here.
+  start: Angle,                 // Where it was at moment 0, or would have been.
 }
+  claim horizons.is_horizon(@radius, @horizon)
 
 // The orbit of a satellite that passes `angle` at `moment`.
 pub fn Orbit.circling(
@@ -71,17 +72,26 @@ pub fn Orbit.circling(
   moment: Instant,
   is_clockwise: Bool,
 ) -> Orbit {
+  claim result.radius == radius and result.angle_at(moment) == angle
+
   lowness = F64(planet_radius) / F64(radius)
   pace = (F64(skimming_speed) * lowness.pow(1.5)).to_int_clamped()
   speed = if is_clockwise { pace } else { -pace }
   start = (angle - speed * moment).floor_mod(turn)
-  Orbit { radius, speed, horizon: from_radians(lowness.acos()), start }
+  Orbit { radius, speed, horizon: horizons.from_radius(radius), start }
 }
 
 // The path of the spot on the ground that passes `angle` at `moment`.
 pub fn Orbit.grounded(angle: Angle, moment: Instant) -> Orbit {
+  claim result.radius == planet_radius and result.angle_at(moment) == angle
+
   start = (angle - planet_spin * moment).floor_mod(turn)
-  Orbit { radius: planet_radius, speed: planet_spin, horizon: 0, start }
+  Orbit {
+    radius: planet_radius,
+    speed: planet_spin,
+    horizon: horizons.from_radius(planet_radius),
+    start,
+  }
 }
 
 pub fn Orbit.angle_at(self, moment: Instant) -> Angle { (@start + @speed * moment).floor_mod(turn) }
@@ -96,9 +106,33 @@ pub fn separation(a: Orbit, b: Orbit, moment: Instant) -> Int {
 }
 
 // The line between two things just grazes the planet when they share a horizon, which is when their
-// separation is the sum of their two horizons.
+// separation is the sum of their two horizons. The six degrees are README.md's, written out so that a
+// change to `clearance` is noticed.
 pub spec fn is_in_sight(a: Orbit, b: Orbit, moment: Instant) -> Bool {
-  separation(a, b, moment) + clearance <= a.horizon + b.horizon
+  separation(a, b, moment) + 6 * degree <= a.horizon + b.horizon
+}
+
+// Both are on or above one line that touches the ground, and so the whole of a straight beam
+// between them is too. This says nothing of how sight is worked out.
+pub spec fn misses_planet(a: Orbit, b: Orbit, moment: Instant) -> Bool {
+  any spot: Angle { is_above(a, spot, moment) and is_above(b, spot, moment) }
+}
+
+spec fn is_above(orbit: Orbit, spot: Angle, moment: Instant) -> Bool {
+  Reach.of(swing(spot, orbit.angle_at(moment)).abs()) is some(away)
+    and horizons.sees_ground(orbit.radius, away)
+}
+
+pub proof fn sight_misses_planet(a: Orbit, b: Orbit, moment: Instant) {
+  require is_in_sight(a, b, moment)
+  claim misses_planet(a, b, moment)
+
+  // The spot is as far toward b as a can see.
+  spec from = a.angle_at(moment)
+  spec spot = (from + swing(from, b.angle_at(moment)).clamp(-a.horizon, a.horizon)).floor_mod(turn)
+  prove swing(spot, from).abs() <= a.horizon
+  prove swing(spot, b.angle_at(moment)).abs() <= b.horizon
+  prove is_above(a, spot, moment) and is_above(b, spot, moment)
 }
 
 // Their separation changes at a steady rate, so it's widest at one end of the beat or the other.
