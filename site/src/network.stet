@@ -84,7 +84,7 @@ pub proof fn beams_miss_the_planet(network: Network, beat: Beat) {
   require network.now <= beat < last_beat
   claim every tile in network.tiles {
     tile.holder(beat) == tile.holder(beat + 1)
-      or network.sky.stay_in_sight(tile.holder(beat), tile.holder(beat + 1), beat)
+      or network.sky.beam_misses_planet(tile.holder(beat), tile.holder(beat + 1), beat)
   }
 }
 

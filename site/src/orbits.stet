@@ -123,9 +123,16 @@ spec fn is_above(orbit: Orbit, spot: Angle, moment: Instant) -> Bool {
     and horizons.sees_ground(orbit.radius, away)
 }
 
-pub proof fn sight_misses_planet(a: Orbit, b: Orbit, moment: Instant) {
-  require is_in_sight(a, b, moment)
-  claim misses_planet(a, b, moment)
+// The same for every moment of a beat.
+pub spec fn beam_misses_planet(a: Orbit, b: Orbit, beat: Beat) -> Bool {
+  every part in 0..=moments_per_beat { misses_planet(a, b, beat * moments_per_beat + part) }
+}
+
+proof fn sight_misses_planet(a: Orbit, b: Orbit, moment: Instant) {
+  about is_in_sight(a, b, moment), misses_planet(a, b, moment)
+  claim if is_in_sight(a, b, moment) { misses_planet(a, b, moment) }
+
+  if not is_in_sight(a, b, moment) { return }
 
   // The spot is as far toward b as a can see.
   spec from = a.angle_at(moment)
@@ -145,6 +152,7 @@ pub fn widest_separation(a: Orbit, b: Orbit, beat: Beat) -> Int {
 pub fn stay_in_sight(a: Orbit, b: Orbit, beat: Beat) -> Bool {
   claim result
     == every part in 0..=moments_per_beat { is_in_sight(a, b, beat * moments_per_beat + part) }
+  claim if result { beam_misses_planet(a, b, beat) }
 
   prove every part in 0..=moments_per_beat {
     separation(a, b, beat * moments_per_beat + part) <= widest_separation(a, b, beat)

@@ -48,7 +48,8 @@ pub fn Sky.remove(edit self, node: Node) { @bodies[node] = none }
 
 // Whether a beam can join two nodes for the whole of a beat.
 pub fn Sky.is_open(self, a: Node, b: Node, beat: Beat) -> Bool {
-  claim if result { @stay_in_sight(a, b, beat) }
+  claim result == (a != b and @stay_in_sight(a, b, beat) and @stay_in_range(a, b, beat))
+  claim if result { @beam_misses_planet(a, b, beat) }
 
   first = @orbit(a) else return false
   second = @orbit(b) else return false
@@ -58,10 +59,23 @@ pub fn Sky.is_open(self, a: Node, b: Node, beat: Beat) -> Bool {
 }
 
 // Both nodes are there, and the planet isn't between them at any moment of the beat.
-pub spec fn Sky.stay_in_sight(self, a: Node, b: Node, beat: Beat) -> Bool {
+pub spec fn Sky.beam_misses_planet(self, a: Node, b: Node, beat: Beat) -> Bool {
+  first = @orbit(a) else return false
+  second = @orbit(b) else return false
+  orbits.beam_misses_planet(first, second, beat)
+}
+
+spec fn Sky.stay_in_sight(self, a: Node, b: Node, beat: Beat) -> Bool {
   first = @orbit(a) else return false
   second = @orbit(b) else return false
   every part in 0..=orbits.moments_per_beat {
     orbits.is_in_sight(first, second, beat * orbits.moments_per_beat + part)
   }
+}
+
+// The range is README.md's, written out so that a change to `radio_range` is noticed.
+spec fn Sky.stay_in_range(self, a: Node, b: Node, beat: Beat) -> Bool {
+  first = @orbit(a) else return false
+  second = @orbit(b) else return false
+  orbits.stay_in_range(first, second, beat, 10_500)
 }
