@@ -25,6 +25,10 @@ pub type Network {
   claim every tile in @tiles {
     every beat in @now..last_beat { keeps_to_timetable(tile, @sky, beat) }
   }
+  // Nothing more is sent to a satellite that's retiring, once this beat is over.
+  claim every tile in @tiles {
+    every beat in @now + 1..last_beat { spares_retiring(tile, @sky, beat) }
+  }
   // No link carries two tiles at once.
   claim every a: Node, b: Node {
     every beat in @now..last_beat { traffic(@tiles, a, b, beat) <= 1 }
@@ -40,8 +44,19 @@ pub type Network {
   claim every tile in @tiles {
     @sky.has(tile.holder(@now)) and not fleet.is_station(tile.holder(@now))
   }
+  // No tile is in the sky twice, and the oldest come first.
+  claim every later in 0..@tiles.size {
+    @tiles[later].id < @taken
+      and every earlier in 0..later { @tiles[earlier].id < @tiles[later].id }
+  }
+  // A tile is booked all the way down, or else no farther than the hop that's under way.
   claim every tile in @tiles {
-    0 <= tile.starts <= @now and tile.ends() <= @now + 1 + lookahead
+    0 <= tile.starts <= @now
+      and tile.ends() <= @now + 1 + if tile.has_route() { lookahead } else { 0 }
+  }
+  // Only the end of a beat moves a tile or lands one.
+  claim every method except [advance] {
+    @now == old @now and @landed == old @landed and keeps_holders(old @tiles, @tiles, @now)
   }
 
 pub fn Network.new(sky: Sky) -> Network { Network { sky } }
@@ -49,6 +64,17 @@ pub fn Network.new(sky: Sky) -> Network { Network { sky } }
 spec fn keeps_to_timetable(tile: Tile, sky: Sky, beat: Beat) -> Bool {
   tile.holder(beat) == tile.holder(beat + 1)
     or sky.is_open(tile.holder(beat), tile.holder(beat + 1), beat)
+}
+
+spec fn spares_retiring(tile: Tile, sky: Sky, beat: Beat) -> Bool {
+  tile.holder(beat) == tile.holder(beat + 1) or not sky.is_retiring(tile.holder(beat + 1))
+}
+
+// Each of the tiles is still there, and with the same satellite.
+pub spec fn keeps_holders(before: [Tile], after: [Tile], now: Beat) -> Bool {
+  before.size <= after.size and every i, tile in before {
+    after[i].id == tile.id and after[i].holder(now) == tile.holder(now)
+  }
 }
 
 // How many tiles take up a node's memory during a beat.
@@ -103,6 +129,11 @@ pub fn Network.can_capture(self, camera: Node) -> Bool {
 // Puts a new tile aboard a satellite, unless there's no room for it.
 pub fn Network.capture(edit self, camera: Node) -> Bool {
   claim result == old @can_capture(camera)
+  claim result
+    == (@sky.has(camera)
+      and not @sky.is_retiring(camera)
+      and not fleet.is_station(camera)
+      and every beat in @now..last_beat { load(old @tiles, camera, beat) < fleet.memory(camera) })
   claim if result {
     @tiles == old @tiles + [Tile.parked(old @taken, camera, @now)]
   }
@@ -135,7 +166,6 @@ pub fn Network.book(edit self, index: Size) -> Bool {
     }
   }
 
-  claim @tiles[index].id == before.id and @tiles[index].holder(@now) == before.holder(@now)
   claim @tiles[index].holder(@now + 1) == before.holder(@now + 1)
   claim @tiles == (old @tiles).with_item_at(index, @tiles[index])
 
@@ -175,8 +205,8 @@ pub fn Network.rearrange(edit self, sky: Sky) -> Bool {
   claim result == every tile in old @tiles { sky.has(tile.holder(@now)) }
   claim if result { identical(@sky, sky) } else { identical(self, old self) }
   claim @tiles.size == old @tiles.size
-  claim every i, tile in old @tiles {
-    @tiles[i].id == tile.id and @tiles[i].holder(@now) == tile.holder(@now)
+  claim if result {
+    every tile in @tiles { tile.ends() <= @now + 1 }
   }
 
   // A tile only ever goes on to the node that it was already being sent to.

@@ -7,6 +7,7 @@ import ./horizons { Radius, Reach }
 // The timetable is divided into beats, and it takes one beat to hand a tile over. Things move
 // smoothly because each beat is divided into moments.
 pub const moments_per_beat = 1000
+pub const beat_milliseconds = 400
 
 // The limit is years of watching, and is only here to show that the arithmetic can't overflow.
 pub const last_beat = 1_000_000_000
@@ -106,8 +107,8 @@ pub fn separation(a: Orbit, b: Orbit, moment: Instant) -> Int {
 }
 
 // The line between two things just grazes the planet when they share a horizon, which is when their
-// separation is the sum of their two horizons. The six degrees are README.md's, written out so that a
-// change to `clearance` is noticed.
+// separation is the sum of their two horizons. The six degrees are README.md's, written out so that
+// a change to `clearance` is noticed.
 pub spec fn is_in_sight(a: Orbit, b: Orbit, moment: Instant) -> Bool {
   separation(a, b, moment) + 6 * degree <= a.horizon + b.horizon
 }

@@ -6,7 +6,7 @@ import ./orbits { Beat, Instant, Orbit, degree, moments_per_beat }
 import ./sky { Sky }
 import ./tiles { Tile }
 
-pub const beat_seconds = 0.4
+pub const beat_seconds = F64(orbits.beat_milliseconds) / 1000.0
 
 // The sun is to the left and the planet turns clockwise, so it's always dusk at the top. A camera
 // can see the sunset from this far on either side.
