@@ -154,12 +154,46 @@ pub fn Network.is_waiting(self, tile: Tile) -> Bool {
   tile.ends() <= @now + 1 and not tile.has_route()
 }
 
+// Whether `other` is a way down for the tile at `index`: one that takes a minute at most from the
+// next beat, and with which all of a Network's rules would still hold. The search and its tests for
+// room play no part in this, so they can't be too strict or too short-sighted unnoticed.
+pub spec fn Network.would_allow(self, index: Size, other: Tile) -> Bool {
+  index < @tiles.size
+    and other.starts == @now
+    and other.holder(@now) == @tiles[index].holder(@now)
+    and other.holder(@now + 1) == @tiles[index].holder(@now + 1)
+    and (other.ends() - (@now + 1)) * orbits.beat_milliseconds <= 60_000
+    and other.has_route()
+    and every beat in @now + 1..other.ends() {
+      not fleet.is_station(other.holder(beat))
+        and keeps_to_timetable(other, @sky, beat)
+        and spares_retiring(other, @sky, beat)
+        and overbooks_nothing(@tiles.with_item_at(index, other), beat)
+    }
+}
+
+spec fn overbooks_nothing(tiles: [Tile], beat: Beat) -> Bool {
+  every a: Node, b: Node { traffic(tiles, a, b, beat) <= 1 } and every node: Node {
+    fleet.is_station(node) or load(tiles, node, beat) <= fleet.memory(node)
+  }
+}
+
 // Books a waiting tile on the earliest route that has room, if there is one. The route begins with
 // the next beat, and a hop that's under way in this one goes on.
 pub fn Network.book(edit self, index: Size) -> Bool {
   require index < @tiles.size and @is_waiting(@tiles[index])
   spec before = old @tiles[index]
   claim result == @tiles[index].has_route()
+  claim if result {
+    (old self).would_allow(index, @tiles[index])
+  } else {
+    identical(self, old self)
+  }
+
+  claim every other: Tile {
+    if (old self).would_allow(index, other) { result and @tiles[index].ends() <= other.ends() }
+  }
+
   claim every other: List<Node> {
     if routing.is_route(old self, before.holder(@now + 1), other) {
       result and @tiles[index].ends() <= @now + other.size
@@ -169,6 +203,7 @@ pub fn Network.book(edit self, index: Size) -> Bool {
   claim @tiles[index].holder(@now + 1) == before.holder(@now + 1)
   claim @tiles == (old @tiles).with_item_at(index, @tiles[index])
 
+  proof search_misses_nothing(self, index)
   tile = @tiles[index]
   route = routing.earliest_route(self, tile.holder(@now + 1)) else return false
   spec found = route

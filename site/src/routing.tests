@@ -44,6 +44,16 @@ test "with no relay, a tile waits until its camera is over the station" {
   expect hop_beats(booked(far_camera(), 1).tiles[0]) == [123]
 }
 
+test "a route can take a minute, and no longer" {
+  // From here, the camera comes in range as beat 151 begins.
+  var sky = far_camera()
+  sky.place(camera, circling(14_000, 148))
+  var network = Network(sky)
+  expect network.capture(camera) and not network.book(0)
+  _ = network.advance()
+  expect network.book(0) and hop_beats(network.tiles[0]) == [151]
+}
+
 test "a tile takes a ride on a relay if that gets it down sooner" {
   // The relay gains 4.334 degrees a beat, and is in sight within 30.9 degrees.
   tile = booked(with_ferry(), 1).tiles[0]

@@ -101,3 +101,43 @@ proof fn step_fits(network: Network, tile: Tile, route: [Node], booked: Tile, be
         or (from == to and fleet.is_station(to)))
   }
 }
+
+// Each way down that the rules would allow is one that the search counts as a route.
+proof fn search_misses_nothing(network: Network, index: Size) {
+  require index < network.tiles.size and network.is_waiting(network.tiles[index])
+
+  spec origin = network.tiles[index].holder(network.now + 1)
+  claim every other: Tile {
+    if network.would_allow(index, other) { routing.is_route(network, origin, other.stops[1..]) }
+  } by {
+    prove every beat in network.now + 1..other.ends() {
+      routing.can_step(network, origin, other.holder(beat), other.holder(beat + 1), beat)
+    } by {
+      step_has_room(network, index, other, beat)
+    }
+  }
+}
+
+proof fn step_has_room(network: Network, index: Size, other: Tile, beat: Beat) {
+  require index < network.tiles.size and network.is_waiting(network.tiles[index])
+  require network.would_allow(index, other) and network.now < beat < other.ends()
+
+  spec origin = network.tiles[index].holder(network.now + 1)
+  spec from = other.holder(beat)
+  spec to = other.holder(beat + 1)
+  claim routing.can_step(network, origin, from, to, beat)
+
+  spec tiles = network.tiles.with_item_at(index, other)
+  prove overbooks_nothing(tiles, beat)
+  prove network.tiles[index].holder(beat) == origin
+    and network.tiles[index].holder(beat + 1) == origin
+  count_with(network.tiles, index, other, tile => tile.occupies(from, beat))
+  prove load(tiles, from, beat) <= fleet.memory(from)
+  prove from == origin or network.has_room(from, beat)
+  count_with(network.tiles, index, other, tile => tile.occupies(to, beat))
+  prove fleet.is_station(to) or load(tiles, to, beat) <= fleet.memory(to)
+  prove to == origin or network.has_room(to, beat)
+  count_with(network.tiles, index, other, tile => tile.crosses(from, to, beat))
+  prove traffic(tiles, from, to, beat) <= 1
+  prove from == to or network.can_send(from, to, beat)
+}
