@@ -120,13 +120,23 @@ fn World.take_pictures(edit self) {
   }
 }
 
-// The oldest tiles choose first. If one has no route, then nor do the others beside it.
+// A tile that's booked gives up the place that it had for good, which may open a route for an older
+// one that had none. So the offers go round until there's nothing more to gain.
 fn World.book_routes(edit self) {
   if not @network.sky.has_station() { return }
-  var cut_off = Set<Node>()
+  var is_worth_a_round = true
+  while is_worth_a_round { is_worth_a_round = @offer_routes() }
+}
+
+// The oldest tiles choose first. If one has no route, the younger ones beside it wait with it.
+// Returns whether any tile was booked after another was refused.
+fn World.offer_routes(edit self) -> Bool {
+  var cut_off = Set<Node>(), has_changed = false
   for index in 0..@network.tiles.size {
     holder = @network.tiles[index].holder(@network.now + 1)
     if not @network.is_waiting(@network.tiles[index]) or cut_off.has(holder) { continue }
-    if not @network.book(index) { cut_off.add(holder) }
+    if @network.book(index) { has_changed = not cut_off.is_empty() } else { cut_off.add(holder) }
   }
+
+  has_changed
 }

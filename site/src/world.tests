@@ -60,3 +60,32 @@ test "the frame rate makes no difference" {
   for _ in 0..500 { smooth.pass(40) }
   expect smooth == run_for(:loom, 20)
 }
+
+// ## Booking
+
+const station = 26
+
+fn circling(radius: orbits.OrbitRadius, degrees: Int) -> Orbit {
+  Orbit.circling(radius, degrees * degree, 0, true)
+}
+
+fn move(edit world: World, node: Node, orbit: Orbit) {
+  var sky = copy world.network.sky
+  sky.place(node, orbit)
+  world.change_sky(sky)
+}
+
+test "a tile is booked through a relay that's full of younger tiles, once those are booked" {
+  var sky = Sky()
+  sky.place(0, circling(15_000, 300))
+  sky.place(1, circling(15_000, 230))
+  sky.place(8, circling(7500, 180))
+  sky.place(station, Orbit.grounded(270 * degree, 0))
+  var world = World(sky)
+  world.pass(10 * moments_per_beat)
+  before = world.network.tiles.filter(tile => tile.has_route()).map(tile => tile.id)
+
+  // A nudge is too small to close any route, though it cancels every booking.
+  move(edit world, station, Orbit.grounded(270 * degree + 1, 0))
+  expect world.network.tiles.filter(tile => tile.has_route()).map(tile => tile.id) == before
+}
