@@ -54,6 +54,10 @@ pub type Network {
     0 <= tile.starts <= @now
       and tile.ends() <= @now + 1 + if tile.has_route() { lookahead } else { 0 }
   }
+  // A route ends at the first station that it reaches.
+  claim every tile in @tiles {
+    every beat in @now..tile.ends() { not fleet.is_station(tile.holder(beat)) }
+  }
   // Only the end of a beat moves a tile or lands one.
   claim every method except [advance] {
     @now == old @now and @landed == old @landed and keeps_holders(old @tiles, @tiles, @now)
@@ -175,6 +179,13 @@ pub spec fn Network.would_allow(self, index: Size, other: Tile) -> Bool {
 spec fn overbooks_nothing(tiles: [Tile], beat: Beat) -> Bool {
   every a: Node, b: Node { traffic(tiles, a, b, beat) <= 1 } and every node: Node {
     fleet.is_station(node) or load(tiles, node, beat) <= fleet.memory(node)
+  }
+}
+
+// No tile is left waiting that has a way down.
+pub spec fn Network.is_booked_up(self) -> Bool {
+  every index, tile in @tiles {
+    tile.has_route() or every other: Tile { not @would_allow(index, other) }
   }
 }
 

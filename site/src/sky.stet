@@ -28,7 +28,11 @@ pub fn Sky.placed(self) -> List<(Node, Orbit)> {
   found
 }
 
-pub fn Sky.has_station(self) -> Bool { fleet.with_role(:station).any(node => @has(node)) }
+pub fn Sky.has_station(self) -> Bool {
+  claim result == any node: Node { fleet.is_station(node) and @has(node) }
+
+  fleet.with_role(:station).any(node => @has(node))
+}
 
 // The first node of this role that isn't in use.
 pub fn Sky.spare(self, role: Role) -> Node? {

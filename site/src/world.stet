@@ -29,8 +29,16 @@ pub type World {
   pub readonly recent_cuts: List<Cut> = [],
   pub readonly part: Int = 0,
 }
+  // Whatever happens, no tile is left waiting that has a way down.
+  claim every pub method {
+    if (old @network).is_booked_up() { @network.is_booked_up() }
+  }
 
-pub fn World.new(sky: Sky) -> World { World { network: Network(sky) } }
+pub fn World.new(sky: Sky) -> World {
+  claim result.network.is_booked_up()
+
+  World { network: Network(sky) }
+}
 
 pub fn World.moment(self) -> Instant { @network.now * moments_per_beat + @part }
 
@@ -123,20 +131,37 @@ fn World.take_pictures(edit self) {
 // A tile that's booked gives up the place that it had for good, which may open a route for an older
 // one that had none. So the offers go round until there's nothing more to gain.
 fn World.book_routes(edit self) {
+  claim @network.is_booked_up()
+
+  proof network.booked_up_if_no_station(@network)
   if not @network.sky.has_station() { return }
   var is_worth_a_round = true
-  while is_worth_a_round { is_worth_a_round = @offer_routes() }
+  while is_worth_a_round {
+    invariant is_worth_a_round or @network.is_booked_up()
+
+    is_worth_a_round = @offer_routes()
+  }
 }
 
 // The oldest tiles choose first. If one has no route, the younger ones beside it wait with it.
 // Returns whether any tile was booked after another was refused.
 fn World.offer_routes(edit self) -> Bool {
+  claim result or @network.is_booked_up()
+
   var cut_off = Set<Node>(), has_changed = false
   for index in 0..@network.tiles.size {
+    invariant @network.tiles.size == old @network.tiles.size
+    invariant has_changed or every node in cut_off { @network.is_cut_off(node) }
+    invariant if has_changed { not cut_off.is_empty() }
+    invariant every tile in @network.tiles[..index] {
+      tile.has_route() or cut_off.has(tile.holder(@network.now + 1))
+    }
+
     holder = @network.tiles[index].holder(@network.now + 1)
     if not @network.is_waiting(@network.tiles[index]) or cut_off.has(holder) { continue }
     if @network.book(index) { has_changed = not cut_off.is_empty() } else { cut_off.add(holder) }
   }
 
+  proof if not has_changed { network.booked_up_if_cut_off(@network) }
   has_changed
 }

@@ -141,3 +141,37 @@ proof fn step_has_room(network: Network, index: Size, other: Tile, beat: Beat) {
   prove traffic(tiles, from, to, beat) <= 1
   prove from == to or network.can_send(from, to, beat)
 }
+
+// The search would find nothing for a tile that's waiting at this node.
+pub spec fn Network.is_cut_off(self, node: Node) -> Bool {
+  every stops: List<Node> { not routing.is_route(self, node, stops) }
+}
+
+pub proof fn booked_up_if_cut_off(network: Network) {
+  require every tile in network.tiles {
+    tile.has_route() or network.is_cut_off(tile.holder(network.now + 1))
+  }
+
+  claim network.is_booked_up()
+
+  prove every index, tile in network.tiles {
+    if not tile.has_route() {
+      every other: Tile { not network.would_allow(index, other) }
+    }
+  } by {
+    search_misses_nothing(network, index)
+  }
+}
+
+pub proof fn booked_up_if_no_station(network: Network) {
+  claim network.sky.has_station() or network.is_booked_up()
+
+  prove every index, tile in network.tiles {
+    every other: Tile {
+      if not tile.has_route() and network.would_allow(index, other) { network.sky.has_station() }
+    }
+  } by {
+    prove keeps_to_timetable(other, network.sky, other.ends() - 1)
+    prove network.sky.has(other.holder(other.ends()))
+  }
+}
