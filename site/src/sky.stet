@@ -12,6 +12,8 @@ pub type Sky { bodies: List<Body?> } where bodies.size == node_count
 
 pub fn Sky.new() -> Sky { Sky { bodies: List.filled(node_count, none) } }
 
+pub spec fn Sky.body(self, node: Node) -> Body? { @bodies[node] }
+
 pub fn Sky.has(self, node: Node) -> Bool { @bodies[node] is not none }
 
 pub fn Sky.orbit(self, node: Node) -> Orbit? { @bodies[node]?.orbit }
@@ -20,6 +22,13 @@ pub fn Sky.is_retiring(self, node: Node) -> Bool { @bodies[node]?.is_retiring ==
 
 // Every node that's there, with its orbit.
 pub fn Sky.placed(self) -> List<(Node, Orbit)> {
+  claim every (node, orbit) in result { @orbit(node) == orbit }
+  claim every node: Node {
+    if @has(node) {
+      any (listed, _) in result { listed == node }
+    }
+  }
+
   var found = List<(Node, Orbit)>()
   for node in 0..node_count {
     if @orbit(node) is some(orbit) { found.push((node, orbit)) }

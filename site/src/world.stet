@@ -33,6 +33,10 @@ pub type World {
   claim every pub method {
     if (old @network).is_booked_up() { @network.is_booked_up() }
   }
+  // A satellite that's retiring stays for no longer than it has a tile.
+  claim every pub method {
+    if has_no_idle_retiree(old @network) { has_no_idle_retiree(@network) }
+  }
 
 pub fn World.new(sky: Sky) -> World {
   claim result.network.is_booked_up()
@@ -48,8 +52,21 @@ pub fn World.beats_since(self, beat: Beat) -> F32 {
 }
 
 pub fn World.pass(edit self, moments: Size) {
+  spec before = old @network
+  claim @network.now * moments_per_beat + @part
+    == before.now * moments_per_beat + old @part + moments
+  claim only_retires(before.sky, @network.sky)
+
+  // Unless a satellite leaves, each tile keeps its booking until the beat that it's due to land in.
+  claim if has_all_of(@network.sky, before.sky) { keeps_bookings(before, @network) }
+
   @part += moments
   while @part >= moments_per_beat {
+    invariant @network.now * moments_per_beat + @part
+      == before.now * moments_per_beat + old @part + moments
+    invariant only_retires(before.sky, @network.sky)
+    invariant if has_all_of(@network.sky, before.sky) { keeps_bookings(before, @network) }
+
     @part -= moments_per_beat
     @finish_beat()
     @remove_retired()
@@ -58,8 +75,55 @@ pub fn World.pass(edit self, moments: Size) {
   }
 }
 
+spec fn has_all_of(sky: Sky, other: Sky) -> Bool {
+  every node: Node { sky.has(node) or not other.has(node) }
+}
+
+// Each node is as it was, or else was retiring and has gone.
+spec fn only_retires(before: Sky, after: Sky) -> Bool {
+  every node: Node {
+    after.body(node) == before.body(node) or (before.is_retiring(node) and not after.has(node))
+  }
+}
+
+spec fn has_no_idle_retiree(network: Network) -> Bool {
+  every node: Node {
+    if network.sky.is_retiring(node) { holds_a_tile(network, node) }
+  }
+}
+
+spec fn holds_a_tile(network: Network, node: Node) -> Bool {
+  any tile in network.tiles { tile.holder(network.now) == node }
+}
+
+spec fn keeps_bookings(before: Network, after: Network) -> Bool {
+  every tile in before.tiles {
+    if tile.has_route() and after.now < tile.ends() { after.tiles.has(tile) }
+  }
+}
+
+// The time is the same, and so are the tiles in the sky and their holders.
+spec fn moves_nothing(before: Network, after: Network) -> Bool {
+  after.now == before.now
+    and after.landed == before.landed
+    and network.keeps_holders(before.tiles, after.tiles, before.now)
+}
+
+// It has done no more than book or take tiles.
+spec fn only_adds(before: Network, after: Network) -> Bool {
+  identical(after.sky, before.sky)
+    and moves_nothing(before, after)
+    and every i, tile in before.tiles {
+      if tile.has_route() { after.tiles[i] == tile }
+    }
+}
+
 // Moves to a sky in which nodes have been added, moved or retired, and books every tile afresh.
 pub fn World.change_sky(edit self, sky: Sky) {
+  claim only_retires(sky, @network.sky)
+  claim moves_nothing(old @network, @network) and @network.taken == old @network.taken
+  claim if sky == old @network.sky { identical(self, old self) }
+
   if sky == @network.sky { return }
   before = @hops()
   if not @network.rearrange(sky) { panic("a node can only be removed by retiring it") }
@@ -76,6 +140,13 @@ pub fn World.change_sky(edit self, sky: Sky) {
 
 // The hops that are under way.
 pub fn World.hops(self) -> List<Hop> {
+  claim every hop in result {
+    hop.beat == @network.now
+      and @network.sky.orbit(hop.from) == hop.from_orbit
+      and @network.sky.orbit(hop.to) == hop.to_orbit
+      and orbits.beam_misses_planet(hop.from_orbit, hop.to_orbit, hop.beat)
+  }
+
   now = @network.now
   @network.tiles.filter(tile => tile.is_hopping(now)).map(tile => @hop(tile, now))
 }
@@ -103,7 +174,22 @@ fn World.finish_beat(edit self) {
 }
 
 fn World.remove_retired(edit self) {
-  for (node, _) in @network.sky.placed() {
+  spec before = old @network
+  claim only_retires(before.sky, @network.sky) and moves_nothing(before, @network)
+  claim @network.taken == before.taken
+  claim if has_all_of(@network.sky, before.sky) { identical(@network, before) }
+  claim has_no_idle_retiree(@network)
+
+  placed = @network.sky.placed()
+  for index, (node, _) in placed {
+    invariant every (done, _) in placed[..index] {
+      if @network.sky.is_retiring(done) { holds_a_tile(@network, done) }
+    }
+
+    invariant only_retires(before.sky, @network.sky) and moves_nothing(before, @network)
+    invariant @network.taken == before.taken
+    invariant if has_all_of(@network.sky, before.sky) { identical(@network, before) }
+
     if not @network.sky.is_retiring(node) { continue }
     var without = copy @network.sky
     without.remove(node)
@@ -118,6 +204,8 @@ fn sees_sunset(orbit: Orbit, moment: Instant) -> Bool {
 }
 
 fn World.take_pictures(edit self) {
+  claim only_adds(old @network, @network)
+
   now = @network.now
   for (node, orbit) in @network.sky.placed() {
     if fleet.role(node) != :camera or not sees_sunset(orbit, now * moments_per_beat) { continue }
@@ -131,6 +219,7 @@ fn World.take_pictures(edit self) {
 // A tile that's booked gives up the place that it had for good, which may open a route for an older
 // one that had none. So the offers go round until there's nothing more to gain.
 fn World.book_routes(edit self) {
+  claim only_adds(old @network, @network) and @network.taken == old @network.taken
   claim @network.is_booked_up()
 
   proof network.booked_up_if_no_station(@network)
@@ -146,6 +235,7 @@ fn World.book_routes(edit self) {
 // The oldest tiles choose first. If one has no route, the younger ones beside it wait with it.
 // Returns whether any tile was booked after another was refused.
 fn World.offer_routes(edit self) -> Bool {
+  claim only_adds(old @network, @network) and @network.taken == old @network.taken
   claim result or @network.is_booked_up()
 
   var cut_off = Set<Node>(), has_changed = false
