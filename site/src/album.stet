@@ -33,6 +33,26 @@ pub type Album {
   pub readonly finished: Beat? = none,
   pub readonly fastest: Int? = none,
 }
+  // Each tile is filed under its own id.
+  claim every i, journey in @journeys { journey.tile == @sunset * tiles_per_sunset + i }
+  // A panorama is finished as soon as all of its tiles have landed, and not before.
+  claim if @finished is not none { is_complete(@journeys) }
+  claim every pub method {
+    if is_up_to_date(old self) { is_up_to_date(self) }
+  }
+  // Only a finished panorama gives way to the next.
+  claim every method {
+    @sunset == old @sunset or (@sunset == old @sunset + 1 and old @finished is not none)
+  }
+
+spec fn is_complete(journeys: [Journey]) -> Bool {
+  journeys.size >= tiles_per_sunset
+    and every journey in journeys[..tiles_per_sunset] { journey.landed is not none }
+}
+
+spec fn is_up_to_date(album: Album) -> Bool {
+  album.finished is not none or not is_complete(album.journeys)
+}
 
 pub fn Album.new() -> Album { Album {} }
 
@@ -85,6 +105,8 @@ pub fn Album.duration(self) -> Int? {
 }
 
 fn Album.finish(edit self, beat: Beat) {
+  proved require is_complete(@journeys)
+
   @finished = beat
   if @duration() is some(beats) { @fastest = min(beats, @fastest else beats) }
 }
