@@ -47,7 +47,6 @@ proof fn nearer_is_seen(radius: Radius, near: Reach, far: Reach) {
   claim if sees_ground(radius, far) { sees_ground(radius, near) }
 
   cosine_falls(near, far)
-  mul_monotonic(cosine(far), cosine(near), radius)
 }
 
 // ## The cosine

@@ -139,8 +139,9 @@ proof fn sight_misses_planet(a: Orbit, b: Orbit, moment: Instant) {
   spec from = a.angle_at(moment)
   spec spot = (from + swing(from, b.angle_at(moment)).clamp(-a.horizon, a.horizon)).floor_mod(turn)
   prove swing(spot, from).abs() <= a.horizon
+
+  // What remains of the angle between them is within b's horizon.
   prove swing(spot, b.angle_at(moment)).abs() <= b.horizon
-  prove is_above(a, spot, moment) and is_above(b, spot, moment)
 }
 
 // Their separation changes at a steady rate, so it's widest at one end of the beat or the other.

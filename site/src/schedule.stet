@@ -56,17 +56,8 @@ fn bookings(network: Network, a: Node, b: Node) -> List<Booking> {
   }
 
   var found = List<Booking>()
-  for index, tile in network.tiles {
-    invariant every done in network.tiles[..index] {
-      lists(found, done, a, b, network.now, network.now + span)
-    }
-
+  for tile in network.tiles {
     for beat in network.now..min(tile.ends(), network.now + span) {
-      invariant lists(found, tile, a, b, network.now, beat)
-      invariant every done in network.tiles[..index] {
-        lists(found, done, a, b, network.now, network.now + span)
-      }
-
       if tile.crosses(a, b, beat) {
         found.push(Booking { beat: beat - network.now, tile: tile.id })
       }

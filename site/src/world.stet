@@ -186,10 +186,6 @@ fn World.remove_retired(edit self) {
       if @network.sky.is_retiring(done) { holds_a_tile(@network, done) }
     }
 
-    invariant only_retires(before.sky, @network.sky) and moves_nothing(before, @network)
-    invariant @network.taken == before.taken
-    invariant if has_all_of(@network.sky, before.sky) { identical(@network, before) }
-
     if not @network.sky.is_retiring(node) { continue }
     var without = copy @network.sky
     without.remove(node)
@@ -225,11 +221,7 @@ fn World.book_routes(edit self) {
   proof network.booked_up_if_no_station(@network)
   if not @network.sky.has_station() { return }
   var is_worth_a_round = true
-  while is_worth_a_round {
-    invariant is_worth_a_round or @network.is_booked_up()
-
-    is_worth_a_round = @offer_routes()
-  }
+  while is_worth_a_round { is_worth_a_round = @offer_routes() }
 }
 
 // The oldest tiles choose first. If one has no route, the younger ones beside it wait with it.

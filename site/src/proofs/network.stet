@@ -70,6 +70,7 @@ proof fn booking_fits(network: Network, index: Size, route: [Node], booked: Tile
   claim every a: Node, b: Node, beat: Beat {
     if network.now <= beat < last_beat { traffic(tiles, a, b, beat) <= 1 }
   } by {
+    // A link is the same one from either end.
     count_same(network.tiles, tile => tile.crosses(a, b, beat), tile => tile.crosses(b, a, beat))
   }
 
@@ -78,6 +79,7 @@ proof fn booking_fits(network: Network, index: Size, route: [Node], booked: Tile
       load(tiles, node, beat) <= fleet.memory(node)
     }
   } by {
+    // Only this tile has changed, and it only takes a place that was free.
     step_fits(network, network.tiles[index], route, booked, beat)
     count_with(network.tiles, index, booked, tile => tile.occupies(node, beat))
   }
@@ -129,14 +131,11 @@ proof fn step_has_room(network: Network, index: Size, other: Tile, beat: Beat) {
 
   spec tiles = network.tiles.with_item_at(index, other)
   prove overbooks_nothing(tiles, beat)
-  prove network.tiles[index].holder(beat) == origin
-    and network.tiles[index].holder(beat + 1) == origin
   count_with(network.tiles, index, other, tile => tile.occupies(from, beat))
   prove load(tiles, from, beat) <= fleet.memory(from)
   prove from == origin or network.has_room(from, beat)
   count_with(network.tiles, index, other, tile => tile.occupies(to, beat))
   prove fleet.is_station(to) or load(tiles, to, beat) <= fleet.memory(to)
-  prove to == origin or network.has_room(to, beat)
   count_with(network.tiles, index, other, tile => tile.crosses(from, to, beat))
   prove traffic(tiles, from, to, beat) <= 1
   prove from == to or network.can_send(from, to, beat)
@@ -172,6 +171,5 @@ pub proof fn booked_up_if_no_station(network: Network) {
     }
   } by {
     prove keeps_to_timetable(other, network.sky, other.ends() - 1)
-    prove network.sky.has(other.holder(other.ends()))
   }
 }
