@@ -62,6 +62,8 @@ pub type Network {
   claim every method except [advance] {
     @now == old @now and @landed == old @landed and keeps_holders(old @tiles, @tiles, @now)
   }
+  // The sky only changes in the one method that cancels the bookings.
+  claim every method except [rearrange] { identical(@sky, old @sky) }
 
 pub fn Network.new(sky: Sky) -> Network { Network { sky } }
 

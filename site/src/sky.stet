@@ -50,14 +50,29 @@ pub fn Sky.spare(self, role: Role) -> Node? {
 
 // Adds the node, or moves it if it's already there.
 pub fn Sky.place(edit self, node: Node, orbit: Orbit) {
+  claim @orbit(node) == orbit and @is_retiring(node) == old @is_retiring(node)
+  claim differs_only_at(old self, self, node)
+
   @bodies[node] = Body { orbit, is_retiring: @is_retiring(node) }
 }
 
 pub fn Sky.retire(edit self, node: Node) {
+  claim @orbit(node) == old @orbit(node) and @is_retiring(node) == @has(node)
+  claim differs_only_at(old self, self, node)
+
   if edit @bodies[node] is some(body) { body.is_retiring = true }
 }
 
-pub fn Sky.remove(edit self, node: Node) { @bodies[node] = none }
+pub fn Sky.remove(edit self, node: Node) {
+  claim not @has(node) and not @is_retiring(node)
+  claim differs_only_at(old self, self, node)
+
+  @bodies[node] = none
+}
+
+spec fn differs_only_at(before: Sky, after: Sky, node: Node) -> Bool {
+  every other: Node { other == node or after.body(other) == before.body(other) }
+}
 
 // Whether a beam can join two nodes for the whole of a beat.
 pub fn Sky.is_open(self, a: Node, b: Node, beat: Beat) -> Bool {

@@ -140,6 +140,8 @@ pub fn World.change_sky(edit self, sky: Sky) {
 
 // The hops that are under way.
 pub fn World.hops(self) -> List<Hop> {
+  claim result.size
+    == @network.tiles.count(tile => tile.holder(@network.now) != tile.holder(@network.now + 1))
   claim every hop in result {
     hop.beat == @network.now
       and @network.sky.orbit(hop.from) == hop.from_orbit
