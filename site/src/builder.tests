@@ -43,6 +43,29 @@ test "a ring that's resized or reversed leaves its satellites at the same angles
   expect ring.nodes.map(node => orbit(world, node).angle_at(world.moment())) == angles
 }
 
+// The inner ring goes clockwise and the middle one doesn't. Both are dragged as low as they can go.
+fn opposed_rings() -> World {
+  var world = World(Constellation.loom.sky())
+  reshape(edit world, [8, 9, 10, 11], 6000, true)
+  reshape(edit world, [12, 13, 14, 15, 16], 6000, false)
+  world
+}
+
+test "rings that go opposite ways stay apart at the same height" {
+  var world = opposed_rings()
+  expect ring_of(world.network.sky, 12)
+    == Ring { radius: 7200, is_clockwise: false, nodes: [12, 13, 14, 15, 16] }
+
+  reverse_ring(edit world, 12)
+  expect orbit(world, 12).is_clockwise() and orbit(world, 8).is_clockwise()
+}
+
+test "a satellite that's put where rings go both ways keeps its own way" {
+  var world = opposed_rings()
+  for node in [8, 12] { put(edit world, node, 7300, 0) }
+  expect orbit(world, 8).is_clockwise() and not orbit(world, 12).is_clockwise()
+}
+
 test "a station that's moved cuts its beams, and their tiles land later" {
   var world = busy_loom()
   landing = world.hops().filter(hop => hop.to == harbor).map(hop => hop.tile)
