@@ -10,7 +10,15 @@ const snap_distance = 320
 // An orbit, and the satellites that share it.
 pub data Ring { radius: OrbitRadius, is_clockwise: Bool, nodes: List<Node> }
 
+spec fn Ring.fits(self, sky: Sky) -> Bool {
+  every node in @nodes {
+    sky.orbit(node)?.radius == @radius and sky.orbit(node)?.is_clockwise() == @is_clockwise
+  }
+}
+
 pub fn rings(sky: Sky) -> List<Ring> {
+  claim every ring in result { ring.fits(sky) }
+
   var found = Map<Int, Ring>()
   for (node, orbit) in sky.placed() {
     if fleet.is_station(node) { continue }
@@ -22,6 +30,8 @@ pub fn rings(sky: Sky) -> List<Ring> {
 }
 
 pub fn ring_of(sky: Sky, node: Node) -> Ring? {
+  claim if result is some(ring) { ring.nodes.has(node) and ring.fits(sky) }
+
   rings(sky).first_where(ring => ring.nodes.has(node))
 }
 

@@ -100,6 +100,55 @@ test "with no station the tiles stay aboard, until there's one again" {
   expect stranded.all(tile => world.album.journey(tile)?.landed is not none)
 }
 
+// ## Skies whose rings meet
+
+// These are at the limits or near them, and each is close enough to another to snap to it.
+table Height | radius: OrbitRadius {
+  lowest     | 7200
+  low        | 7400
+  high       | 14_800
+  highest    | 15_000
+}
+
+// The height of each camera, and whether it goes clockwise.
+type Cameras = [(Height, Bool); 4]
+
+fn world_of(cameras: Cameras) -> World {
+  var sky = Sky()
+  for node, (height, is_clockwise) in cameras {
+    sky.place(node, Orbit.circling(height.radius, node * 90 * degree, 0, is_clockwise))
+  }
+
+  World(sky)
+}
+
+fn course(world: World, node: Node) -> (Int, Bool) {
+  (orbit(world, node).radius, orbit(world, node).is_clockwise())
+}
+
+test "reversing an orbit turns just the satellites that share it" (cameras: Cameras) {
+  before = world_of(cameras)
+  for chosen in 0..4 {
+    var world = copy before
+    reverse_ring(edit world, chosen)
+    for node in 0..4 {
+      (radius, is_clockwise) = course(before, node)
+      is_shared = cameras[node] == cameras[chosen]
+      expect course(world, node) == (radius, is_clockwise != is_shared)
+    }
+  }
+}
+
+test "putting a satellite where it already is changes nothing" (cameras: Cameras) {
+  var world = world_of(cameras)
+  for node in 0..4 {
+    // One that's alone in its ring may join another that's near.
+    if cameras.count(other => other == cameras[node]) == 1 { continue }
+    put(edit world, node, cameras[node].0.radius, node * 90 * degree)
+    expect world == world_of(cameras)
+  }
+}
+
 // ## Any changes at all
 
 type Meddling =
