@@ -7,7 +7,7 @@ import ./world { World }
 // A satellite that's put this many kilometers from an orbit, or fewer, joins it.
 const snap_distance = 320
 
-// An orbit, and the satellites that share it.
+// An orbit, and the satellites that share it. Two at one height go opposite ways.
 pub data Ring { radius: OrbitRadius, is_clockwise: Bool, nodes: List<Node> }
 
 spec fn Ring.fits(self, sky: Sky) -> Bool {
@@ -18,12 +18,26 @@ spec fn Ring.fits(self, sky: Sky) -> Bool {
 
 pub fn rings(sky: Sky) -> List<Ring> {
   claim every ring in result { ring.fits(sky) }
+  claim every node: Node {
+    if sky.has(node) and not fleet.is_station(node) {
+      any ring in result { ring.nodes.has(node) }
+    }
+  }
 
-  var found = Map<Int, Ring>()
-  for (node, orbit) in sky.placed() {
+  var found = Map<(Int, Bool), Ring>()
+  placed = sky.placed()
+  for index, (node, orbit) in placed {
+    invariant every (done, its) in placed[..index] {
+      fleet.is_station(done) or found.get((its.radius, its.is_clockwise()))?.nodes.has(done) == true
+    }
+
+    invariant every course, ring in found {
+      course == (ring.radius, ring.is_clockwise) and ring.fits(sky)
+    }
+
     if fleet.is_station(node) { continue }
     ring = Ring { radius: orbit.radius, is_clockwise: orbit.is_clockwise(), nodes: [] }
-    found.get_or_insert(orbit.radius, ring).nodes.push(node)
+    found.get_or_insert((orbit.radius, orbit.is_clockwise()), ring).nodes.push(node)
   }
 
   found.values()
@@ -35,15 +49,15 @@ pub fn ring_of(sky: Sky, node: Node) -> Ring? {
   rings(sky).first_where(ring => ring.nodes.has(node))
 }
 
-// The nearest ring that has a satellite in it other than `ignored`.
-fn nearest_ring(sky: Sky, radius: Int, ignored: Node? = none) -> Ring? {
+// The nearest ring that has a satellite in it other than `moving`, whose own ring wins a tie.
+fn nearest_ring(sky: Sky, radius: Int, moving: Node? = none) -> Ring? {
   rings(sky)
-    .filter(ring => ring.nodes.any(node => node != ignored))
-    .min_by(ring => (ring.radius - radius).abs())
+    .filter(ring => ring.nodes.any(node => node != moving))
+    .min_by(ring => ((ring.radius - radius).abs(), ring.nodes.all(node => node != moving)))
 }
 
-pub fn ring_near(sky: Sky, radius: Int, ignored: Node? = none) -> Ring? {
-  ring = try nearest_ring(sky, radius, ignored)
+pub fn ring_near(sky: Sky, radius: Int, moving: Node? = none) -> Ring? {
+  ring = try nearest_ring(sky, radius, moving)
   if (ring.radius - radius).abs() <= snap_distance { ring } else { none }
 }
 
@@ -54,7 +68,7 @@ fn allowed(radius: Int) -> OrbitRadius { radius.clamp(orbits.lowest_orbit, orbit
 pub fn orbit_for(world: World, node: Node, radius: Int, angle: Angle) -> Orbit {
   (sky, moment) = (world.network.sky, world.moment())
   if fleet.is_station(node) { return Orbit.grounded(angle, moment) }
-  if ring_near(sky, allowed(radius), ignored: node) is some(ring) {
+  if ring_near(sky, allowed(radius), moving: node) is some(ring) {
     return Orbit.circling(ring.radius, angle, moment, ring.is_clockwise)
   }
 
