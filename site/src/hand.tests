@@ -42,6 +42,40 @@ test "dragging an orbit takes all of its satellites along" {
   }
 }
 
+// When the selected satellite next meets each of the others, which depends on the way that it goes.
+fn next_contacts(probe: Probe) -> List<Text> {
+  List.filled_by(probe.tab.count(css(".tracks .track")), row => {
+    label = probe.tab.attribute(css(".tracks .track:nth-child({row + 1}) svg"), "aria-label")
+    (label else panic("a track has no label")).cut(',').0
+  })
+}
+
+test "a satellite that's dragged across another ring still goes its own way" {
+  set_time_limit(2m)
+  probe = Probe()
+  probe.drag(probe.place(8), polar(1.767, 180.0))
+  wait(100ms)
+  probe.point(polar(2.05, 180.0))
+  probe.tab.pointer_up()
+  probe.point(polar(3.0, 0.0))
+  wait(1500ms)
+  probe.draw()
+  expect probe.has_relay(polar(2.05, 190.1))
+}
+
+test "an orbit that's reversed while it's held stays reversed" {
+  set_time_limit(2m)
+  probe = Probe()
+  probe.tab.click("Pause")
+  probe.tab.click("Swift")
+  probe.drag(polar(1.283, 350.0), polar(1.5, 350.0))
+  wait(100ms)
+  before = next_contacts(probe)
+  probe.tab.press("r")
+  probe.tab.pointer_up()
+  expect next_contacts(probe) != before
+}
+
 test "a station slides along the ground, however high it's dragged" {
   set_time_limit(2m)
   probe = Probe()
