@@ -1,4 +1,5 @@
 import test_tabs { css, wait }
+import vectors
 import ./probe { Probe, polar }
 
 with test_tabs
@@ -74,6 +75,50 @@ test "an orbit that's reversed while it's held stays reversed" {
   probe.tab.press("r")
   probe.tab.pointer_up()
   expect next_contacts(probe) != before
+}
+
+// Starts a paused Loom again, and drags something to each of these heights for a frame.
+fn drag_through(probe: Probe, held: vectors.Vec2<F64>, heights: [F64]) {
+  probe.tab.click("Loom")
+  probe.point(held)
+  probe.tab.pointer_down()
+  for height in heights {
+    probe.point(polar(height, 180.0))
+    wait(100ms)
+  }
+
+  probe.tab.pointer_up()
+}
+
+test "what a drag does depends on where it ends, and not on the way that it took" {
+  set_time_limit(3m)
+  probe = Probe()
+  probe.tab.click("Pause")
+
+  // There's a satellite that goes each way, an orbit and a station.
+  held = [probe.place(8), probe.place(12), polar(1.283, 350.0), probe.place(26)][each(0..4)]
+  for end in [1.767, 2.05] {
+    drag_through(probe, held, [end])
+    direct = next_contacts(probe)
+    for ring in [1.283, 1.767, 2.3] {
+      drag_through(probe, held, [ring, end])
+      expect next_contacts(probe) == direct
+    }
+  }
+}
+
+test "a satellite that's let go on a ring goes the ring's way" {
+  set_time_limit(2m)
+  probe = Probe()
+  probe.drag(probe.place(8), polar(1.79, 180.0))
+  wait(100ms)
+  probe.tab.pointer_up()
+  probe.point(polar(3.0, 0.0))
+
+  // The middle ring goes back 3.15 degrees in a beat.
+  wait(1500ms)
+  probe.draw()
+  expect probe.has_relay(polar(1.767, 167.4)) and not probe.has_relay(polar(1.767, 192.6))
 }
 
 test "a station slides along the ground, however high it's dragged" {
