@@ -65,22 +65,23 @@ fn allowed(radius: Int) -> OrbitRadius { radius.clamp(orbits.lowest_orbit, orbit
 
 // The orbit that a node gets if it's put here. On a ring it goes the ring's way. Elsewhere a
 // satellite keeps its own way, and a new one turns against its neighbors, to meet more of them.
-pub fn orbit_for(world: World, node: Node, radius: Int, angle: Angle) -> Orbit {
+// One that's still held may only be passing over a ring, so it keeps its own way there too.
+pub fn orbit_for(world: World, node: Node, radius: Int, angle: Angle, is_held: Bool = false) -> Orbit {
   (sky, moment) = (world.network.sky, world.moment())
   if fleet.is_station(node) { return Orbit.grounded(angle, moment) }
+  own_way = sky.orbit(node)?.is_clockwise() else (nearest_ring(sky, radius)?.is_clockwise != true)
   if ring_near(sky, allowed(radius), moving: node) is some(ring) {
-    return Orbit.circling(ring.radius, angle, moment, ring.is_clockwise)
+    way = if is_held { own_way } else { ring.is_clockwise }
+    return Orbit.circling(ring.radius, angle, moment, way)
   }
 
-  is_clockwise =
-    sky.orbit(node)?.is_clockwise() else (nearest_ring(sky, radius)?.is_clockwise != true)
-  Orbit.circling(allowed(radius), angle, moment, is_clockwise)
+  Orbit.circling(allowed(radius), angle, moment, own_way)
 }
 
 // Adds a node, or moves one that's already there.
-pub fn put(edit world: World, node: Node, radius: Int, angle: Angle) {
+pub fn put(edit world: World, node: Node, radius: Int, angle: Angle, is_held: Bool = false) {
   var sky = copy world.network.sky
-  sky.place(node, orbit_for(world, node, radius, angle))
+  sky.place(node, orbit_for(world, node, radius, angle, is_held: is_held))
   world.change_sky(sky)
 }
 
@@ -91,21 +92,26 @@ pub fn add(edit world: World, role: Role, radius: Int, angle: Angle) -> Node? {
   node
 }
 
-// Gives satellites a new orbit. Each keeps its place round the planet.
-pub fn reshape(edit world: World, nodes: [Node], radius: Int, is_clockwise: Bool) {
-  var sky = copy world.network.sky
-  moment = world.moment()
-  for node in nodes {
-    orbit = sky.orbit(node) else continue
-    sky.place(node, Orbit.circling(allowed(radius), orbit.angle_at(moment), moment, is_clockwise))
-  }
-
-  world.change_sky(sky)
+// Gives satellites a new height. Each keeps its place round the planet, and the way that it goes.
+pub fn resize(edit world: World, nodes: [Node], radius: Int) {
+  reshape(edit world, nodes, radius, orbit => orbit.is_clockwise())
 }
 
 pub fn reverse_ring(edit world: World, node: Node) {
   ring = ring_of(world.network.sky, node) else return
-  reshape(edit world, ring.nodes, ring.radius, not ring.is_clockwise)
+  reshape(edit world, ring.nodes, ring.radius, orbit => not orbit.is_clockwise())
+}
+
+fn reshape(edit world: World, nodes: [Node], radius: Int, goes_clockwise: fn(Orbit) -> Bool) {
+  var sky = copy world.network.sky
+  moment = world.moment()
+  for node in nodes {
+    orbit = sky.orbit(node) else continue
+    angle = orbit.angle_at(moment)
+    sky.place(node, Orbit.circling(allowed(radius), angle, moment, goes_clockwise(orbit)))
+  }
+
+  world.change_sky(sky)
 }
 
 // A station goes at once, and a satellite goes when it has handed on its last tile.

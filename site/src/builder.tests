@@ -36,7 +36,7 @@ test "a ring that's resized or reversed leaves its satellites at the same angles
   var world = busy_loom()
   ring = ring_of(world.network.sky, 8) else panic("the inner ring has gone")
   angles = ring.nodes.map(node => orbit(world, node).angle_at(world.moment()))
-  reshape(edit world, ring.nodes, 9000, true)
+  resize(edit world, ring.nodes, 9000)
   reverse_ring(edit world, 8)
   expect ring_of(world.network.sky, 9)
     == Ring { radius: 9000, is_clockwise: false, nodes: [8, 9, 10, 11] }
@@ -46,8 +46,8 @@ test "a ring that's resized or reversed leaves its satellites at the same angles
 // The inner ring goes clockwise and the middle one doesn't. Both are dragged as low as they can go.
 fn opposed_rings() -> World {
   var world = World(Constellation.loom.sky())
-  reshape(edit world, [8, 9, 10, 11], 6000, true)
-  reshape(edit world, [12, 13, 14, 15, 16], 6000, false)
+  resize(edit world, [8, 9, 10, 11], 6000)
+  resize(edit world, [12, 13, 14, 15, 16], 6000)
   world
 }
 

@@ -56,7 +56,7 @@ pub fn move(event: PointerEvent) {
 pub fn lift(event: PointerEvent) {
   if @pointers.lift(event) { tap() }
   if @pointers.count() > 0 { return }
-  carry()
+  carry(is_held: false)
   let_go()
   if event.touch { leave() }
 }
@@ -76,11 +76,11 @@ pub fn leave() {
 fn let_go() { (@pressed, @is_dragging) = (none, false) }
 
 // Keeps what's held under the pointer. It's called on each frame, or a satellite would fly away.
-pub fn carry() {
+pub fn carry(is_held: Bool = true) {
   at = @place else return
   if not @is_dragging { return }
   match @target {
-    :node(node) => session.move(node, radius_at(at), angle_at(at))
+    :node(node) => session.move(node, radius_at(at), angle_at(at), is_held: is_held)
     :ring(ring) => session.resize(ring, radius_at(at))
     else => {}
   }

@@ -73,13 +73,12 @@ pub fn add(role: Role, radius: Int, angle: Angle) -> Bool {
 }
 
 // A satellite that's retiring may go while it's being dragged, and mustn't be brought back.
-pub fn move(node: Node, radius: Int, angle: Angle) {
-  if @world.network.sky.has(node) { builder.put(edit @world, node, radius, angle) }
+pub fn move(node: Node, radius: Int, angle: Angle, is_held: Bool = false) {
+  if not @world.network.sky.has(node) { return }
+  builder.put(edit @world, node, radius, angle, is_held: is_held)
 }
 
-pub fn resize(ring: Ring, radius: Int) {
-  builder.reshape(edit @world, ring.nodes, radius, ring.is_clockwise)
-}
+pub fn resize(ring: Ring, radius: Int) { builder.resize(edit @world, ring.nodes, radius) }
 
 pub fn nudge(height: Int, angle: Int) {
   node = @selected else return
