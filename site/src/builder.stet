@@ -66,7 +66,13 @@ fn allowed(radius: Int) -> OrbitRadius { radius.clamp(orbits.lowest_orbit, orbit
 // The orbit that a node gets if it's put here. On a ring it goes the ring's way. Elsewhere a
 // satellite keeps its own way, and a new one turns against its neighbors, to meet more of them.
 // One that's still held may only be passing over a ring, so it keeps its own way there too.
-pub fn orbit_for(world: World, node: Node, radius: Int, angle: Angle, is_held: Bool = false) -> Orbit {
+pub fn orbit_for(
+  world: World,
+  node: Node,
+  radius: Int,
+  angle: Angle,
+  is_held: Bool = false,
+) -> Orbit {
   (sky, moment) = (world.network.sky, world.moment())
   if fleet.is_station(node) { return Orbit.grounded(angle, moment) }
   own_way = sky.orbit(node)?.is_clockwise() else (nearest_ring(sky, radius)?.is_clockwise != true)
@@ -83,6 +89,13 @@ pub fn put(edit world: World, node: Node, radius: Int, angle: Angle, is_held: Bo
   var sky = copy world.network.sky
   sky.place(node, orbit_for(world, node, radius, angle, is_held: is_held))
   world.change_sky(sky)
+}
+
+// Moves a node by a step up or down, or round the planet.
+pub fn nudge(edit world: World, node: Node, climb: Int, swing: Int) {
+  orbit = world.network.sky.orbit(node) else return
+  angle = (orbit.angle_at(world.moment()) + swing).floor_mod(orbits.turn)
+  put(edit world, node, orbit.radius + climb, angle)
 }
 
 // Returns none if every node of this role is already in use.

@@ -81,13 +81,7 @@ pub fn move(node: Node, radius: Int, angle: Angle, is_held: Bool = false) {
 pub fn resize(ring: Ring, radius: Int) { builder.resize(edit @world, ring.nodes, radius) }
 
 pub fn nudge(height: Int, angle: Int) {
-  node = @selected else return
-  orbit = @world.network.sky.orbit(node) else return
-  move(
-    node,
-    orbit.radius + height,
-    (orbit.angle_at(@world.moment()) + angle).floor_mod(orbits.turn),
-  )
+  if @selected is some(node) { builder.nudge(edit @world, node, height, angle) }
 }
 
 pub fn reverse_selected() {
