@@ -149,6 +149,14 @@ test "putting a satellite where it already is changes nothing" (cameras: Cameras
   }
 }
 
+test "an arrow key doesn't pull a satellite back onto a ring that's near" {
+  cameras: Cameras = [(:highest, true), (:high, false), (:high, false), (:low, true)]
+  var sideways = world_of(cameras), raised = world_of(cameras)
+  nudge(edit sideways, 0, 0, 5 * degree)
+  nudge(edit raised, 0, 400, 0)
+  expect [course(sideways, 0), course(raised, 0)] == [(15_000, true), (15_000, true)]
+}
+
 // ## Any changes at all
 
 type Meddling =
