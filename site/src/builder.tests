@@ -157,6 +157,27 @@ test "an arrow key doesn't pull a satellite back onto a ring that's near" {
   expect [course(sideways, 0), course(raised, 0)] == [(15_000, true), (15_000, true)]
 }
 
+test "a step round the planet changes only the angle" (cameras: Cameras) {
+  before = world_of(cameras)
+  for degrees in [-5, 5] {
+    var world = copy before
+    nudge(edit world, 1, 0, degrees * degree)
+    expect course(world, 1) == course(before, 1)
+    expect orbit(world, 1).angle_at(0) == (90 + degrees) * degree
+  }
+}
+
+test "a step up or down goes that way, and does nothing at the limit" (cameras: Cameras) {
+  before = world_of(cameras)
+  from = orbit(before, 1).radius
+  for (climb, limit) in [(-400, 7200), (400, 15_000)] {
+    var world = copy before
+    nudge(edit world, 1, climb, 0)
+    expect if from == limit { world == before } else { (orbit(world, 1).radius - from) * climb > 0 }
+    expect orbit(world, 1).angle_at(0) == 90 * degree
+  }
+}
+
 // ## Any changes at all
 
 type Meddling =
