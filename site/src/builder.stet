@@ -86,16 +86,28 @@ pub fn orbit_for(
 
 // Adds a node, or moves one that's already there.
 pub fn put(edit world: World, node: Node, radius: Int, angle: Angle, is_held: Bool = false) {
+  place(edit world, node, orbit_for(world, node, radius, angle, is_held: is_held))
+}
+
+fn place(edit world: World, node: Node, orbit: Orbit) {
   var sky = copy world.network.sky
-  sky.place(node, orbit_for(world, node, radius, angle, is_held: is_held))
+  sky.place(node, orbit)
   world.change_sky(sky)
 }
 
-// Moves a node by a step up or down, or round the planet.
+// Moves a node by a step up or down, or round the planet. It only joins a ring that the step takes
+// it toward.
 pub fn nudge(edit world: World, node: Node, climb: Int, swing: Int) {
   orbit = world.network.sky.orbit(node) else return
   angle = (orbit.angle_at(world.moment()) + swing).floor_mod(orbits.turn)
-  put(edit world, node, orbit.radius + climb, angle)
+  radius = orbit.radius + climb
+  var moved = orbit_for(world, node, radius, angle)
+  is_onward = (moved.radius - orbit.radius) * climb > 0
+  if not is_onward and not fleet.is_station(node) {
+    moved = Orbit.circling(allowed(radius), angle, world.moment(), orbit.is_clockwise())
+  }
+
+  place(edit world, node, moved)
 }
 
 // Returns none if every node of this role is already in use.

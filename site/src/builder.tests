@@ -43,6 +43,16 @@ test "a ring that's resized or reversed leaves its satellites at the same angles
   expect ring.nodes.map(node => orbit(world, node).angle_at(world.moment())) == angles
 }
 
+test "a step takes a satellite onto the ring that it comes to, and a station along the ground" {
+  var world = World(Constellation.loom.sky())
+  for _ in 0..7 { nudge(edit world, 8, 400, 0) }
+  expect course(world, 8) == (10_600, false)
+
+  nudge(edit world, harbor, 400, 0)
+  nudge(edit world, harbor, 0, 5 * degree)
+  expect orbit(world, harbor) == Orbit.grounded(65 * degree, 0)
+}
+
 // The inner ring goes clockwise and the middle one doesn't. Both are dragged as low as they can go.
 fn opposed_rings() -> World {
   var world = World(Constellation.loom.sky())
