@@ -89,3 +89,24 @@ test "a tile is booked through a relay that's full of younger tiles, once those 
   move(edit world, station, Orbit.grounded(270 * degree + 1, 0))
   expect world.network.tiles.filter(tile => tile.has_route()).map(tile => tile.id) == before
 }
+
+// The whole fleet is bunched in the highest orbit, where it takes most of a minute to reach the
+// station. So every search is long, and has every satellite to try.
+fn crowded() -> World {
+  var sky = Sky()
+  for node in 0..station { sky.place(node, circling(15_000, 240 + node * 2)) }
+  sky.place(station, Orbit.grounded(90 * degree, 0))
+  var world = World(sky)
+  world.pass(8 * moments_per_beat)
+  world
+}
+
+// The time limit is what this tests.
+test "a drag in the most crowded sky doesn't take seconds for each frame" {
+  set_time_limit(30s)
+  var world = crowded()
+  for frame in 0..10 {
+    move(edit world, station, Orbit.grounded((89 - frame) * degree, 0))
+    expect world.network.tiles.count(tile => tile.has_route()) >= 64
+  }
+}
