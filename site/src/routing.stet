@@ -1,5 +1,6 @@
 // Finding the earliest way down. The search spreads out a beat at a time, and keeps one way of
 // reaching each node, so the first station that it touches is the earliest that there is.
+import cost
 import ./fleet { Node, node_count }
 import ./network { Network, lookahead }
 import ./orbits { Beat }
@@ -31,11 +32,18 @@ fn Draft.end(self) -> Node { @stops[@stops.size - 1] }
 
 fn Draft.hops_to(self, node: Node) -> Int { @hops + Int(@end() != node) }
 
+// The work that a search may do in each beat, besides one look at each tile. That's enough to
+// compare every pair of nodes, and to copy a path for each node.
+const steps_per_beat = 12_000
+
 pub fn earliest_route(network: Network, origin: Node) -> List<Node>? {
   claim if result is some(stops) { is_route(network, origin, stops) }
   claim every other: List<Node> {
     if is_route(network, origin, other) { result is some(stops) and stops.size <= other.size }
   }
+
+  // A drag searches for every tile on every frame, so a search can't count the tiles for each link.
+  claim cost.steps() <= (lookahead + 2) * (network.tiles.size + steps_per_beat)
 
   var drafts: List<Draft> = [Draft { stops: [origin], hops: 0 }]
   for steps in 0..lookahead + 1 {
