@@ -107,7 +107,7 @@ pub fn Network.has_room(self, node: Node, beat: Beat) -> Bool {
   fleet.is_station(node) or load(@tiles, node, beat) < fleet.memory(node)
 }
 
-pub fn Network.can_send(self, from: Node, to: Node, beat: Beat) -> Bool {
+pub spec fn Network.can_send(self, from: Node, to: Node, beat: Beat) -> Bool {
   @sky.is_open(from, to, beat) and not @sky.is_retiring(to) and traffic(@tiles, from, to, beat) == 0
 }
 

@@ -4,10 +4,11 @@ import cost
 import ./fleet { Node, node_count }
 import ./network { Network, lookahead }
 import ./orbits { Beat }
+import ./usage { Usage }
 
 // Whether a tile that's parked at `origin` can go from one node to another in this beat, or wait if
 // they're the same. It needs no new room at `origin`, where it already has a place for good.
-pub fn can_step(network: Network, origin: Node, from: Node, to: Node, beat: Beat) -> Bool {
+pub spec fn can_step(network: Network, origin: Node, from: Node, to: Node, beat: Beat) -> Bool {
   not fleet.is_station(from)
     and (from == to or network.can_send(from, to, beat))
     and (to == origin or network.has_room(to, beat))
@@ -61,6 +62,9 @@ pub fn earliest_route(network: Network, origin: Node) -> List<Node>? {
       if is_route(network, origin, other) { other.size > steps }
     }
 
+    invariant drafts.size <= node_count
+    invariant cost.steps() <= steps * (network.tiles.size + steps_per_beat) + 10
+
     landed = drafts.filter(draft => fleet.is_station(draft.end()))
     if landed.min_by(draft => draft.hops) is some(best) { return best.stops }
     drafts = spread(network, origin, drafts, network.now + 1 + steps)
@@ -75,6 +79,10 @@ spec fn reaches(drafts: [Draft], node: Node) -> Bool {
 
 // One draft for each node that the tile could be at when this beat ends.
 fn spread(network: Network, origin: Node, drafts: [Draft], beat: Beat) -> List<Draft> {
+  proved require drafts.size <= node_count
+  proved require every draft in drafts { draft.stops.size <= lookahead + 1 }
+  claim result.size <= node_count
+  claim cost.steps() <= network.tiles.size + node_count * (2 * node_count + 2 * lookahead)
   claim every longer in result { extends_one(network, origin, drafts, longer, beat) }
   claim every draft in drafts {
     every to in 0..node_count {
@@ -82,9 +90,10 @@ fn spread(network: Network, origin: Node, drafts: [Draft], beat: Beat) -> List<D
     }
   }
 
+  usage = Usage(network.tiles, beat)
   var extended = List<Draft>()
   for to in 0..node_count {
-    if best_way(network, origin, drafts, to, beat) is some(index) {
+    if best_way(network, usage, origin, drafts, to, beat) is some(index) {
       draft = drafts[index]
       extended.push(Draft { stops: draft.stops + [to], hops: draft.hops_to(to) })
     }
@@ -107,17 +116,35 @@ spec fn extends_one(
 }
 
 // Which draft can go on to `to` with the fewest hops, so that a tile doesn't wander while it waits.
-fn best_way(network: Network, origin: Node, drafts: [Draft], to: Node, beat: Beat) -> Int? {
+fn best_way(
+  network: Network,
+  usage: Usage,
+  origin: Node,
+  drafts: [Draft],
+  to: Node,
+  beat: Beat,
+) -> Int? {
+  proved require usage.describes(network.tiles, beat)
   claim if result is some(index) {
     0 <= index < drafts.size and can_step(network, origin, drafts[index].end(), to, beat)
   } else {
     every draft in drafts { not can_step(network, origin, draft.end(), to, beat) }
   }
 
-  var best: Int? = none
+  if to != origin and not usage.has_room(to) { return none }
+
+  // Waiting is usually best, so starting with that leaves few links to work out.
+  var best: Int? = drafts.find_where(draft => draft.end() == to and not fleet.is_station(to))
+  if not network.sky.has(to) or network.sky.is_retiring(to) { return best }
   for index, draft in drafts {
+    invariant best is not none or fleet.is_station(to) or not reaches(drafts, to)
+    invariant best is not none
+      or every tried in drafts[..index] { not can_step(network, origin, tried.end(), to, beat) }
+
     if best is some(chosen) and not draft.is_better(drafts[chosen], to) { continue }
-    if can_step(network, origin, draft.end(), to, beat) { best = index }
+    from = draft.end()
+    if fleet.is_station(from) or (from != origin and not usage.has_room(from)) { continue }
+    if usage.is_free(from, to) and network.sky.is_open(from, to, beat) { best = index }
   }
 
   best
