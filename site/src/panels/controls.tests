@@ -27,6 +27,20 @@ test "the tally follows the world, at the pace that's chosen" {
   expect tally(probe) == expected_tally(probe)
 }
 
+test "a slow beat takes 1.6 seconds at 240 frames a second" {
+  set_time_limit(2m)
+  probe = Probe()
+  probe.tab.click("Pause")
+  probe.tab.set_frame_rate(240)
+  probe.tab.click("Slow")
+  wait(200ms)
+  probe.tab.click("Play")
+  wait(1500ms)
+  expect tally(probe) == expected_tally(probe)
+  wait(200ms)
+  expect tally(probe) != expected_tally(probe)
+}
+
 test "another constellation starts a new world" {
   set_time_limit(2m)
   var probe = Probe()
