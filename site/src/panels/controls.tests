@@ -41,6 +41,28 @@ test "a slow beat takes 1.6 seconds at 240 frames a second" {
   expect tally(probe) != expected_tally(probe)
 }
 
+test "a beat ends on time at every pace, whatever the screen's rate" {
+  set_time_limit(3m)
+  var probe = Probe()
+  probe.tab.click("Pause")
+  probe.tab.set_frame_rate(each(60, 144, 165))
+  wait(200ms)
+
+  // This many beats take 1.6 seconds.
+  for (pace, beats) in [("Slow", 1), ("Steady", 4), ("Fast", 12)] {
+    for button in ["Loom", pace, "Play"] { probe.tab.click(button) }
+    probe.twin = session.started(:loom)
+    wait(1570ms)
+    probe.twin.pass(beats * 1000 - 1)
+    expect tally(probe) == expected_tally(probe)
+
+    wait(60ms)
+    probe.twin.pass(1)
+    expect tally(probe) == expected_tally(probe)
+    probe.tab.click("Pause")
+  }
+}
+
 test "another constellation starts a new world" {
   set_time_limit(2m)
   var probe = Probe()
