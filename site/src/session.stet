@@ -44,10 +44,16 @@ pub fn restart(constellation: Constellation) {
 
 // ## Time
 
+// A frame is seldom a whole number of moments, so what rounding leaves is carried to the next.
+var moments_owed = 0.0
+
 pub fn pass(seconds: F64) {
   if @is_paused { return }
   beats = seconds * @pace.factor / beat_seconds
-  @world.pass((beats * F64(moments_per_beat)).round().to_int_clamped())
+  due = @moments_owed + beats * F64(moments_per_beat)
+  moments = (due + 0.5).floor()  // `round` would take -0.5 to -1.
+  @moments_owed = due - moments
+  @world.pass(moments.to_int_clamped())
 }
 
 pub fn toggle_pause() { @is_paused = not @is_paused }
