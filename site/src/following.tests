@@ -38,3 +38,9 @@ test "a tile that has no way down says so" {
   probe.tab.click("Retire")
   expect probe.tab.texts(css(".outcome")) == ["no route yet"]
 }
+
+test "a key tells the story of a tile that has landed" {
+  tab = test_tabs.open_tab("/")
+  for _ in 0..8 { tab.press("t") }
+  expect tab.has_text(css(".caption"), "took ")
+}
