@@ -1,4 +1,5 @@
 import test_tabs { css }
+import ./constellations { Constellation }
 import ./fleet
 import ./probe { Probe, place_at }
 
@@ -43,4 +44,19 @@ test "a key tells the story of a tile that has landed" {
   tab = test_tabs.open_tab("/")
   for _ in 0..8 { tab.press("t") }
   expect tab.has_text(css(".caption"), "took ")
+}
+
+test "the keys reach every tile that a tap can, row by row, and go round at the ends" {
+  tab = test_tabs.open_tab("/")
+  constellation = each(Constellation.all)
+  tab.click(constellation.label)
+  names = session.started(constellation).album.journeys
+    .sorted_by(journey => (journey.cell.row, journey.cell.column))
+    .map(journey => "Tile {journey.tile + 1}")
+  for (key, expected) in [("t", names + [names[0]]), ("shift+t", names.reversed())] {
+    for name in expected {
+      tab.press(key)
+      expect tab.texts(css(".route > span")).first() == name
+    }
+  }
 }
