@@ -1,5 +1,6 @@
 // What the keyboard can do.
 import widgets/shortcuts { Command }
+import ./following
 import ./hand
 import ./orbits { degree }
 import ./session
@@ -16,6 +17,8 @@ pub type Order =
   | retire
   | launch
   | build
+  | next_tile
+  | previous_tile
   | help
 
 pub const all: List<Command<Order>> = [
@@ -30,6 +33,8 @@ pub const all: List<Command<Order>> = [
   Command { id: :retire, label: "Retire it", keys: "delete" },
   Command { id: :launch, label: "Launch a satellite", keys: "l" },
   Command { id: :build, label: "Build a station", keys: "b" },
+  Command { id: :next_tile, label: "Follow the next tile", keys: "t" },
+  Command { id: :previous_tile, label: "Follow the previous tile", keys: "shift+t" },
   Command { id: :help, label: "Show how it works", keys: "?" },
 ]
 
@@ -59,6 +64,8 @@ pub fn hear(event: KeyEvent) {
     :retire => session.retire_selected()
     :launch => hand.add(hand.launching, launch_radius, 0)
     :build => hand.add(:station, orbits.planet_radius, 0)
+    :next_tile => following.step(1)
+    :previous_tile => following.step(-1)
     :help => @shows_help = true
   }
 }
