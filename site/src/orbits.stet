@@ -138,6 +138,8 @@ proof fn sight_misses_planet(a: Orbit, b: Orbit, moment: Instant) {
   // The spot is as far toward b as a can see.
   spec from = a.angle_at(moment)
   spec spot = (from + swing(from, b.angle_at(moment)).clamp(-a.horizon, a.horizon)).floor_mod(turn)
+
+  // So it's within a's horizon.
   prove swing(spot, from).abs() <= a.horizon
 
   // What remains of the angle between them is within b's horizon.

@@ -81,7 +81,6 @@ proof fn booking_fits(network: Network, index: Size, route: [Node], booked: Tile
   } by {
     // Only this tile has changed, and it only takes a place that was free.
     step_fits(network, network.tiles[index], route, booked, beat)
-    count_with(network.tiles, index, booked, tile => tile.occupies(node, beat))
   }
 }
 
@@ -133,7 +132,6 @@ proof fn step_has_room(network: Network, index: Size, other: Tile, beat: Beat) {
   prove overbooks_nothing(tiles, beat)
   count_with(network.tiles, index, other, tile => tile.occupies(from, beat))
   prove load(tiles, from, beat) <= fleet.memory(from)
-  prove from == origin or network.has_room(from, beat)
   count_with(network.tiles, index, other, tile => tile.occupies(to, beat))
   prove fleet.is_station(to) or load(tiles, to, beat) <= fleet.memory(to)
   count_with(network.tiles, index, other, tile => tile.crosses(from, to, beat))
