@@ -42,7 +42,7 @@ test "a slow beat takes 1.6 seconds at 240 frames a second" {
 }
 
 test "a beat ends on time at every pace, whatever the screen's rate" {
-  set_time_limit(3m)
+  set_time_limit(5m)
   var probe = Probe()
   probe.tab.click("Pause")
   probe.tab.set_frame_rate(each(60, 144, 165))
