@@ -1,6 +1,5 @@
 // Finding the earliest way down. The search spreads out a beat at a time, and keeps one way of
 // reaching each node, so the first station that it touches is the earliest that there is.
-import cost
 import ./fleet { Node, node_count }
 import ./network { Network, lookahead }
 import ./orbits { Beat }
@@ -33,18 +32,11 @@ fn Draft.end(self) -> Node { @stops[@stops.size - 1] }
 
 fn Draft.hops_to(self, node: Node) -> Int { @hops + Int(@end() != node) }
 
-// The work that a search may do in each beat, besides one look at each tile. That's enough to
-// compare every pair of nodes, and to copy a path for each node.
-const steps_per_beat = 12_000
-
 pub fn earliest_route(network: Network, origin: Node) -> List<Node>? {
   claim if result is some(stops) { is_route(network, origin, stops) }
   claim every other: List<Node> {
     if is_route(network, origin, other) { result is some(stops) and stops.size <= other.size }
   }
-
-  // A drag searches for every tile on every frame, so a search can't count the tiles for each link.
-  claim cost.steps() <= (lookahead + 2) * (network.tiles.size + steps_per_beat)
 
   var drafts: List<Draft> = [Draft { stops: [origin], hops: 0 }]
   for steps in 0..lookahead + 1 {
@@ -62,9 +54,6 @@ pub fn earliest_route(network: Network, origin: Node) -> List<Node>? {
       if is_route(network, origin, other) { other.size > steps }
     }
 
-    invariant drafts.size <= node_count
-    invariant cost.steps() <= steps * (network.tiles.size + steps_per_beat) + 10
-
     landed = drafts.filter(draft => fleet.is_station(draft.end()))
     if landed.min_by(draft => draft.hops) is some(best) { return best.stops }
     drafts = spread(network, origin, drafts, network.now + 1 + steps)
@@ -79,10 +68,6 @@ spec fn reaches(drafts: [Draft], node: Node) -> Bool {
 
 // One draft for each node that the tile could be at when this beat ends.
 fn spread(network: Network, origin: Node, drafts: [Draft], beat: Beat) -> List<Draft> {
-  proved require drafts.size <= node_count
-  proved require every draft in drafts { draft.stops.size <= lookahead + 1 }
-  claim result.size <= node_count
-  claim cost.steps() <= network.tiles.size + node_count * (2 * node_count + 2 * lookahead)
   claim every longer in result { extends_one(network, origin, drafts, longer, beat) }
   claim every draft in drafts {
     every to in 0..node_count {

@@ -1,3 +1,4 @@
+import random
 import ./constellations { Constellation }
 
 fn run_for(constellation: Constellation, beats: Size) -> World {
@@ -108,5 +109,26 @@ test "a drag in the most crowded sky doesn't take seconds for each frame" {
   for frame in 0..10 {
     move(edit world, station, Orbit.grounded((89 - frame) * degree, 0))
     expect world.network.tiles.count(tile => tile.has_route()) >= 64
+  }
+}
+
+test "a drag of any satellite is quick, wherever the fleet is bunched" {
+  set_time_limit(30s)
+  var dice = random.new(1)
+  for _ in 0..12 {
+    var sky = Sky()
+    (depth, width) = (1 + dice.below(4000), 1 + dice.below(70))
+    for node in 0..station {
+      sky.place(node, circling(15_000 - dice.below(depth), 235 + dice.below(width)))
+    }
+
+    sky.place(station, Orbit.grounded(dice.below(180) * degree, 0))
+    var world = World(sky)
+    world.pass(8 * moments_per_beat)
+    for _ in 0..3 {
+      move(edit world, dice.below(station), circling(15_000, 235 + dice.below(70)))
+    }
+
+    expect world.network.tiles.size >= 64
   }
 }
