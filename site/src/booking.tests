@@ -1,7 +1,8 @@
 // A slow model of booking, which watches whole worlds as they run and are changed. It shares
 // nothing with the search, and knows README.md's figures for itself.
 import random
-import ./fleet { Node }
+import ./fleet { Node, is_station }
+import ./network { Network }
 import ./orbits { Beat, Orbit, degree }
 import ./sky { Sky }
 import ./tiles { Tile }
@@ -18,7 +19,7 @@ type Moves = List<(Node, Node)>
 
 fn has_memory(moves: Moves, node: Node) -> Bool {
   aboard = moves.count(((from, to)) => from == node or to == node)
-  stations.has(node) or aboard < if cameras.has(node) { 8 } else { 4 }
+  is_station(node) or aboard < if fleet.role(node) == :camera { 8 } else { 4 }
 }
 
 fn can_hop(sky: Sky, moves: Moves, from: Node, to: Node, beat: Beat) -> Bool {
@@ -30,17 +31,31 @@ fn can_hop(sky: Sky, moves: Moves, from: Node, to: Node, beat: Beat) -> Bool {
 
 // Follows every place that a tile could be, and returns the first beat in which one is a station.
 fn earliest_arrival(sky: Sky, others: [Tile], origin: Node, first: Beat) -> Int? {
+  placed = sky.placed().map(((node, _)) => node)
   var places: List<Node> = [origin]
   for beat in first..first + beats_in_a_minute {
     moves = others.map(tile => (tile.holder(beat), tile.holder(beat + 1)))
-    roomy = nodes.filter(node => has_memory(moves, node))
+    roomy = placed.filter(node => has_memory(moves, node))
     senders = places.filter(node => roomy.has(node))
     places =
       roomy.filter(to => senders.any(from => from == to or can_hop(sky, moves, from, to, beat)))
-    if places.any(node => stations.has(node)) { return beat + 1 }
+    if places.any(is_station) { return beat + 1 }
   }
 
   none
+}
+
+// When a tile would land if it gave up its route and took the best, if that's sooner than it's due.
+fn sooner_arrival(network: Network, tile: Tile) -> Int? {
+  (next, others) = (network.now + 1, network.tiles.filter(other => other.id != tile.id))
+  if is_station(tile.holder(next)) { return none }
+  beat = try earliest_arrival(network.sky, others, tile.holder(next), next)
+  if tile.has_route() and tile.ends() <= beat { none } else { beat }
+}
+
+// The ids of the tiles that could land sooner.
+pub fn delayed_tiles(network: Network) -> List<Size> {
+  network.tiles.filter(tile => sooner_arrival(network, tile) is not none).map(tile => tile.id)
 }
 
 // The tiles as they should have been when booking began. Only a change to the sky cancels one.

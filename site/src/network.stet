@@ -191,6 +191,15 @@ pub spec fn Network.is_booked_up(self) -> Bool {
   }
 }
 
+// No tile that's booked has a way down that would land it sooner.
+pub spec fn Network.has_no_faster_route(self) -> Bool {
+  every index, tile in @tiles {
+    every other: Tile {
+      if tile.has_route() and @would_allow(index, other) { tile.ends() <= other.ends() }
+    }
+  }
+}
+
 // Books a waiting tile on the earliest route that has room, if there is one. The route begins with
 // the next beat, and a hop that's under way in this one goes on.
 pub fn Network.book(edit self, index: Size) -> Bool {

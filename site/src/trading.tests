@@ -1,4 +1,6 @@
 // Skies in which a tile has to trade the route that it was first booked on for a faster one.
+import random
+import ./booking { delayed_tiles }
 import ./builder
 import ./constellations { Constellation }
 import ./fleet { Node }
@@ -13,8 +15,10 @@ const tern = 9
 const petrel = 10
 const harbor = 26
 
-// Each satellite has a height, an angle in degrees, and whether it goes clockwise.
-fn sky_of(satellites: [(Node, OrbitRadius, Int, Bool)], harbor_degrees: Int) -> Sky {
+// A satellite has a height, an angle in degrees, and whether it goes clockwise.
+type Satellite = (Node, OrbitRadius, Int, Bool)
+
+fn sky_of(satellites: [Satellite], harbor_degrees: Int) -> Sky {
   var sky = Sky()
   for (node, radius, degrees, is_clockwise) in satellites {
     sky.place(node, Orbit.circling(radius, degrees * degree, 0, is_clockwise))
@@ -77,6 +81,7 @@ test "when several tiles could land sooner, the oldest chooses first" {
   var world = run_for(three_relays(), 120)
   builder.nudge(edit world, harbor, 0, 5 * degree)
   expect world.network.tiles.size == 20 and due(world, 21) <= 154
+  expect delayed_tiles(world.network).is_empty()
 }
 
 test "a tile trades its route to gain a single beat" {
@@ -102,4 +107,26 @@ test "left alone, the first sunsets take as long as their first bookings said" {
 
   // These count from beat 1. Bare's own time is 6 less, since its first tile is taken in beat 7.
   expect world.album.finished == 1 + beats
+}
+
+// A few satellites, whose tiles wait aboard for a long time and compete for the relays.
+fn sparse_sky(edit dice: random.Rng) -> Sky {
+  var satellites = List<Satellite>()
+  for node in [iris, vesper, swift, tern, petrel] {
+    satellites.push((node, 8000 + dice.below(7001), dice.below(360), dice.below(2) == 0))
+  }
+
+  sky_of(satellites, dice.below(360))
+}
+
+test "whatever is nudged in a sparse sky, no tile is left with a faster route free" {
+  set_time_limit(3m)
+  var dice = random.new(each(0..200))
+  var world = run_for(sparse_sky(edit dice), 40 + dice.below(100))
+  for _ in 0..12 {
+    expect delayed_tiles(world.network).is_empty()
+    builder.nudge(edit world, [harbor, swift, iris][dice.below(3)], 0, 5 * degree)
+    expect delayed_tiles(world.network).is_empty()
+    world.pass((1 + dice.below(20)) * moments_per_beat)
+  }
 }

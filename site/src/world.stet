@@ -33,13 +33,17 @@ pub type World {
   claim every pub method {
     if (old @network).is_booked_up() { @network.is_booked_up() }
   }
+  // Nor is a tile left on a slower route than it could have.
+  claim every pub method {
+    if (old @network).has_no_faster_route() { @network.has_no_faster_route() }
+  }
   // A satellite that's retiring stays for no longer than it has a tile.
   claim every pub method {
     if has_no_idle_retiree(old @network) { has_no_idle_retiree(@network) }
   }
 
 pub fn World.new(sky: Sky) -> World {
-  claim result.network.is_booked_up()
+  claim result.network.is_booked_up() and result.network.has_no_faster_route()
 
   World { network: Network(sky) }
 }
