@@ -107,8 +107,10 @@ pub fn Network.has_room(self, node: Node, beat: Beat) -> Bool {
   fleet.is_station(node) or load(@tiles, node, beat) < fleet.memory(node)
 }
 
-pub spec fn Network.can_send(self, from: Node, to: Node, beat: Beat) -> Bool {
-  @sky.is_open(from, to, beat) and not @sky.is_retiring(to) and traffic(@tiles, from, to, beat) == 0
+pub spec fn Network.can_send(self, tile: Tile, from: Node, to: Node, beat: Beat) -> Bool {
+  @sky.is_open(from, to, beat)
+    and not @sky.is_retiring(to)
+    and (tile.crosses(from, to, beat) or traffic(@tiles, from, to, beat) == 0)
 }
 
 // Whatever has been booked, the planet is never between a tile's sender and its receiver.
@@ -200,26 +202,26 @@ pub spec fn Network.has_no_faster_route(self) -> Bool {
   }
 }
 
-// Books a waiting tile on the earliest route that has room, if there is one. The route begins with
-// the next beat, and a hop that's under way in this one goes on.
+// Books a tile on the earliest route that has room, if that lands it sooner than any that it has.
+// The route begins with the next beat, and a hop that's under way in this one goes on.
 pub fn Network.book(edit self, index: Size) -> Bool {
-  require index < @tiles.size and @is_waiting(@tiles[index])
+  require index < @tiles.size
   spec before = old @tiles[index]
-  claim result == @tiles[index].has_route()
   claim if result {
     (old self).would_allow(index, @tiles[index])
+      and (not before.has_route() or @tiles[index].ends() < before.ends())
   } else {
     identical(self, old self)
   }
 
   claim every other: Tile {
-    if (old self).would_allow(index, other) { result and @tiles[index].ends() <= other.ends() }
+    if (old self).would_allow(index, other) {
+      @tiles[index].has_route() and @tiles[index].ends() <= other.ends()
+    }
   }
 
   claim every other: List<Node> {
-    if routing.is_route(old self, before.holder(@now + 1), other) {
-      result and @tiles[index].ends() <= @now + other.size
-    }
+    if routing.is_route(old self, before, other) { @tiles[index].is_due_by(@now + other.size) }
   }
 
   claim @tiles[index].holder(@now + 1) == before.holder(@now + 1)
@@ -227,7 +229,8 @@ pub fn Network.book(edit self, index: Size) -> Bool {
 
   proof search_misses_nothing(self, index)
   tile = @tiles[index]
-  route = routing.earliest_route(self, tile.holder(@now + 1)) else return false
+  route = routing.earliest_route(self, tile) else return false
+  if tile.is_due_by(@now + route.size) { return false }
   spec found = route
   booked = Tile { id: tile.id, starts: @now, stops: [tile.holder(@now)] + route }
   proof booking_fits(self, index, found, booked)

@@ -70,7 +70,7 @@ test "tiles take turns on a link, and those that don't fit aboard wait for the n
 test "there's no route if there's no station" {
   var sky = with_ferry()
   sky.remove(station)
-  expect earliest_route(Network(sky), camera) is none
+  expect earliest_route(Network(sky), Tile.parked(0, camera, 0)) is none
 }
 
 test "a retiring relay is sent nothing" {
@@ -89,6 +89,20 @@ test "a beam that's cut leaves its tile with the sender, and one that isn't goes
     _ = network.advance()
     expect network.tiles.map(tile => tile.holder(network.now)) == [holder]
   }
+}
+
+test "a tile trades its route once a faster one is free, and then keeps that" {
+  // The ferry has four tiles of its own, which fill it for good until they're booked.
+  var network = Network(with_ferry())
+  expect network.capture(camera)
+  for _ in 0..4 { expect network.capture(ferry) }
+  expect network.book(0) and hop_beats(network.tiles[0]) == [123]
+  expect not network.book(0)
+
+  for index in 1..5 { expect network.book(index) }
+  others = network.tiles[1..].list()
+  expect network.book(0) and network.tiles[0].ends() < 124
+  expect network.tiles[1..] == others and not network.book(0)
 }
 
 // ## A slow model

@@ -24,6 +24,9 @@ pub fn Tile.holder(self, beat: Size) -> Node {
 
 pub fn Tile.has_route(self) -> Bool { fleet.is_station(@stops[@stops.size - 1]) }
 
+// Whether it's booked to be on the ground when this beat begins.
+pub fn Tile.is_due_by(self, beat: Int) -> Bool { @has_route() and @ends() <= beat }
+
 pub fn Tile.is_hopping(self, beat: Beat) -> Bool { @holder(beat) != @holder(beat + 1) }
 
 // During a hop the tile takes memory at both ends, since the sender keeps it until it has arrived.

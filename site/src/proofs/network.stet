@@ -59,8 +59,7 @@ proof fn load_settles(tiles: [Tile], node: Node, settled: Beat) {
 
 // A route that was found with room overbooks nothing.
 proof fn booking_fits(network: Network, index: Size, route: [Node], booked: Tile) {
-  require index < network.tiles.size and network.is_waiting(network.tiles[index])
-  require routing.is_route(network, network.tiles[index].holder(network.now + 1), route)
+  require index < network.tiles.size and routing.is_route(network, network.tiles[index], route)
   require booked.starts == network.now
   require booked.stops == [network.tiles[index].holder(network.now)] + route
 
@@ -72,6 +71,7 @@ proof fn booking_fits(network: Network, index: Size, route: [Node], booked: Tile
   } by {
     // A link is the same one from either end.
     count_same(network.tiles, tile => tile.crosses(a, b, beat), tile => tile.crosses(b, a, beat))
+    step_fits(network, network.tiles[index], route, booked, beat)
   }
 
   claim every node: Node, beat: Beat {
@@ -79,7 +79,7 @@ proof fn booking_fits(network: Network, index: Size, route: [Node], booked: Tile
       load(tiles, node, beat) <= fleet.memory(node)
     }
   } by {
-    // Only this tile has changed, and it only takes a place that was free.
+    // Only this tile has changed, and it only takes a place that was free or its own.
     step_fits(network, network.tiles[index], route, booked, beat)
   }
 }
@@ -87,32 +87,28 @@ proof fn booking_fits(network: Network, index: Size, route: [Node], booked: Tile
 // In each beat, the booked tile does as it would have done, takes a step that has room, or has
 // already landed.
 proof fn step_fits(network: Network, tile: Tile, route: [Node], booked: Tile, beat: Beat) {
-  require network.now <= beat and tile.ends() <= network.now + 1
-  require routing.is_route(network, tile.holder(network.now + 1), route)
+  require network.now <= beat and routing.is_route(network, tile, route)
   require booked.starts == network.now and booked.stops == [tile.holder(network.now)] + route
 
   spec from = booked.holder(beat)
   spec to = booked.holder(beat + 1)
-  spec origin = tile.holder(network.now + 1)
   claim if beat == network.now {
-    from == tile.holder(beat) and to == origin
+    from == tile.holder(beat) and to == tile.holder(beat + 1)
   } else {
-    tile.holder(beat) == origin
-      and (routing.can_step(network, origin, from, to, beat)
-        or (from == to and fleet.is_station(to)))
+    routing.can_step(network, tile, from, to, beat) or (from == to and fleet.is_station(to))
   }
 }
 
 // Each way down that the rules would allow is one that the search counts as a route.
 proof fn search_misses_nothing(network: Network, index: Size) {
-  require index < network.tiles.size and network.is_waiting(network.tiles[index])
+  require index < network.tiles.size
 
-  spec origin = network.tiles[index].holder(network.now + 1)
+  spec tile = network.tiles[index]
   claim every other: Tile {
-    if network.would_allow(index, other) { routing.is_route(network, origin, other.stops[1..]) }
+    if network.would_allow(index, other) { routing.is_route(network, tile, other.stops[1..]) }
   } by {
     prove every beat in network.now + 1..other.ends() {
-      routing.can_step(network, origin, other.holder(beat), other.holder(beat + 1), beat)
+      routing.can_step(network, tile, other.holder(beat), other.holder(beat + 1), beat)
     } by {
       step_has_room(network, index, other, beat)
     }
@@ -120,13 +116,12 @@ proof fn search_misses_nothing(network: Network, index: Size) {
 }
 
 proof fn step_has_room(network: Network, index: Size, other: Tile, beat: Beat) {
-  require index < network.tiles.size and network.is_waiting(network.tiles[index])
+  require index < network.tiles.size
   require network.would_allow(index, other) and network.now < beat < other.ends()
 
-  spec origin = network.tiles[index].holder(network.now + 1)
   spec from = other.holder(beat)
   spec to = other.holder(beat + 1)
-  claim routing.can_step(network, origin, from, to, beat)
+  claim routing.can_step(network, network.tiles[index], from, to, beat)
 
   spec tiles = network.tiles.with_item_at(index, other)
   prove overbooks_nothing(tiles, beat)
@@ -136,12 +131,14 @@ proof fn step_has_room(network: Network, index: Size, other: Tile, beat: Beat) {
   prove fleet.is_station(to) or load(tiles, to, beat) <= fleet.memory(to)
   count_with(network.tiles, index, other, tile => tile.crosses(from, to, beat))
   prove traffic(tiles, from, to, beat) <= 1
-  prove from == to or network.can_send(from, to, beat)
+  prove from == to or network.can_send(network.tiles[index], from, to, beat)
 }
 
 // The search would find nothing for a tile that's waiting at this node.
 pub spec fn Network.is_cut_off(self, node: Node) -> Bool {
-  every stops: List<Node> { not routing.is_route(self, node, stops) }
+  every stops: List<Node> {
+    not routing.is_route(self, Tile.parked(0, node, @now), stops)
+  }
 }
 
 pub proof fn booked_up_if_cut_off(network: Network) {
