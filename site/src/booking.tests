@@ -1,5 +1,6 @@
 // A slow model of booking, which watches whole worlds as they run and are changed. It shares
-// nothing with the search, and knows README.md's figures for itself.
+// nothing with the search, which only chooses among routes that tie, and knows README.md's figures
+// for itself.
 import random
 import ./fleet { Node, is_station }
 import ./network { Network }
@@ -94,19 +95,59 @@ fn check_bookings(before: World, after: World) {
   }
 }
 
-fn pass_beats(edit world: World, beats: Int) {
+// Gives a tile the earliest route, if that's sooner than it's due, and leaves the others alone.
+fn offer(edit network: Network, index: Size) -> Bool {
+  before = copy network
+  beat = sooner_arrival(network, network.tiles[index]) else return false
+  expect network.book(index)
+  (tile, next) = (network.tiles[index], network.now + 1)
+  expect tile.has_route() and tile.ends() == beat
+  expect tile.holder(next) == before.tiles[index].holder(next)
+  true
+}
+
+// The booked tiles are offered again, oldest first, and then the waiting ones, until none gains.
+fn traded(take network: Network) -> Network {
+  var has_traded = false
+  for index in 0..network.tiles.size {
+    if network.tiles[index].has_route() and offer(edit network, index) { has_traded = true }
+  }
+
+  if has_traded { traded(booked_up(network)) } else { network }
+}
+
+fn booked_up(take network: Network) -> Network {
+  var refused = List<Node>(), has_booked = false
+  for index in 0..network.tiles.size {
+    origin = network.tiles[index].holder(network.now + 1)
+    if network.tiles[index].has_route() or refused.has(origin) { continue }
+    if offer(edit network, index) { has_booked = true } else { refused.push(origin) }
+  }
+
+  if has_booked { booked_up(network) } else { network }
+}
+
+// Does something to a world and checks its bookings. A twin that's held shows what they were before
+// any trade, and has to catch up when it's let go.
+pub fn checked(edit world: World, step: fn(edit World)) {
+  var twin = copy world
+  twin.hold()
+  step(edit twin)
+  check_bookings(world, twin)
+
+  step(edit world)
+  expect world.network == traded(twin.network)
+  twin.let_go()
+  expect twin == world
+}
+
+pub fn pass_beats(edit world: World, beats: Int) {
   for _ in 0..beats {
-    before = copy world
-    world.pass(orbits.moments_per_beat)
-    check_bookings(before, world)
+    checked(edit world, (edit it) => it.pass(orbits.moments_per_beat))
   }
 }
 
-fn change(edit world: World, sky: Sky) {
-  before = copy world
-  world.change_sky(sky)
-  check_bookings(before, world)
-}
+fn change(edit world: World, sky: Sky) { checked(edit world, (edit it) => it.change_sky(sky)) }
 
 // Cameras start near dusk, so that they soon have tiles. Most are high and go the planet's way,
 // where a station can be more than a minute off.

@@ -1,6 +1,6 @@
 // Skies in which a tile has to trade the route that it was first booked on for a faster one.
 import random
-import ./booking { delayed_tiles }
+import ./booking { checked, delayed_tiles, pass_beats }
 import ./builder
 import ./constellations { Constellation }
 import ./fleet { Node }
@@ -40,6 +40,11 @@ fn due(world: World, number: Int) -> Int {
   tile?.ends() else panic("tile {number} has no route")
 }
 
+// Moves a node round the planet, and compares the bookings with the slow model's.
+fn nudge(edit world: World, node: Node, degrees: Int) {
+  checked(edit world, (edit it) => builder.nudge(edit it, node, 0, degrees * degree))
+}
+
 fn two_relays() -> Sky {
   sky_of(
     [
@@ -68,7 +73,7 @@ fn three_relays() -> Sky {
 test "a tile doesn't go the long way when a station is moved by one step" {
   var world = run_for(two_relays(), 110)
   expect due(world, 55) == 190
-  builder.nudge(edit world, harbor, 0, 5 * degree)
+  nudge(edit world, harbor, 5)
   expect due(world, 55) <= 194
 
   // None of the others is later than it was first booked.
@@ -79,14 +84,14 @@ test "a tile doesn't go the long way when a station is moved by one step" {
 
 test "when several tiles could land sooner, the oldest chooses first" {
   var world = run_for(three_relays(), 120)
-  builder.nudge(edit world, harbor, 0, 5 * degree)
+  nudge(edit world, harbor, 5)
   expect world.network.tiles.size == 20 and due(world, 21) <= 154
   expect delayed_tiles(world.network).is_empty()
 }
 
 test "a tile trades its route to gain a single beat" {
   var world = run_for(Constellation.loom.sky(), 143)
-  builder.nudge(edit world, harbor, 0, -5 * degree)
+  nudge(edit world, harbor, -5)
   expect due(world, 268) <= 148
 }
 
@@ -125,8 +130,8 @@ test "whatever is nudged in a sparse sky, no tile is left with a faster route fr
   var world = run_for(sparse_sky(edit dice), 40 + dice.below(100))
   for _ in 0..12 {
     expect delayed_tiles(world.network).is_empty()
-    builder.nudge(edit world, [harbor, swift, iris][dice.below(3)], 0, 5 * degree)
+    nudge(edit world, [harbor, swift, iris][dice.below(3)], 5)
     expect delayed_tiles(world.network).is_empty()
-    world.pass((1 + dice.below(20)) * moments_per_beat)
+    pass_beats(edit world, 1 + dice.below(20))
   }
 }

@@ -21,29 +21,36 @@ pub const afterglow_beats = 30
 // A beam that was cut because the sky changed. Its tile is still with the sender.
 pub data Cut { hop: Hop, moment: Instant }
 
-// `part` is the number of moments that have passed in the present beat.
+// `part` is the number of moments that have passed in the present beat. While something is held,
+// the sky changes on every frame, so tiles don't trade their routes until it's let go.
 pub type World {
   pub readonly network: Network,
   pub readonly album: Album = Album(),
   pub readonly recent_hops: List<Hop> = [],
   pub readonly recent_cuts: List<Cut> = [],
   pub readonly part: Int = 0,
+  pub readonly is_held: Bool = false,
 }
   // Whatever happens, no tile is left waiting that has a way down.
   claim every pub method {
     if (old @network).is_booked_up() { @network.is_booked_up() }
   }
-  // Nor is a tile left on a slower route than it could have.
+  // When nothing is held, no tile is left on a slower route than it could have.
   claim every pub method {
-    if (old @network).has_no_faster_route() { @network.has_no_faster_route() }
+    if old @is_held or (old @network).has_no_faster_route() {
+      @is_held or @network.has_no_faster_route()
+    }
   }
+  claim every method except [hold, let_go] { @is_held == old @is_held }
   // A satellite that's retiring stays for no longer than it has a tile.
   claim every pub method {
     if has_no_idle_retiree(old @network) { has_no_idle_retiree(@network) }
   }
 
 pub fn World.new(sky: Sky) -> World {
-  claim result.network.is_booked_up() and result.network.has_no_faster_route()
+  claim result.network.is_booked_up()
+    and result.network.has_no_faster_route()
+    and not result.is_held
 
   World { network: Network(sky) }
 }
@@ -61,7 +68,7 @@ pub fn World.pass(edit self, moments: Size) {
     == before.now * moments_per_beat + old @part + moments
   claim only_retires(before.sky, @network.sky)
 
-  // Unless a satellite leaves, each tile keeps its booking until the beat that it's due to land in.
+  // Unless a satellite leaves, each tile keeps its booking or trades it for one that lands sooner.
   claim if has_all_of(@network.sky, before.sky) { keeps_bookings(before, @network) }
 
   @part += moments
@@ -76,6 +83,7 @@ pub fn World.pass(edit self, moments: Size) {
     @remove_retired()
     @take_pictures()
     @book_routes()
+    @trade_routes()
   }
 }
 
@@ -102,8 +110,13 @@ spec fn holds_a_tile(network: Network, node: Node) -> Bool {
 
 spec fn keeps_bookings(before: Network, after: Network) -> Bool {
   every tile in before.tiles {
-    if tile.has_route() and after.now < tile.ends() { after.tiles.has(tile) }
+    every later in after.tiles { later.id != tile.id or is_no_worse(tile, later) }
   }
+}
+
+// A tile that had a route has the same one, or one that lands sooner.
+spec fn is_no_worse(before: Tile, after: Tile) -> Bool {
+  not before.has_route() or after == before or (after.has_route() and after.ends() < before.ends())
 }
 
 // The time is the same, and so are the tiles in the sky and their holders.
@@ -122,6 +135,14 @@ spec fn only_adds(before: Network, after: Network) -> Bool {
     }
 }
 
+// It has done no more than book tiles, or trade their routes for faster ones.
+spec fn only_hastens(before: Network, after: Network) -> Bool {
+  identical(after.sky, before.sky)
+    and moves_nothing(before, after)
+    and after.taken == before.taken
+    and every i, tile in before.tiles { is_no_worse(tile, after.tiles[i]) }
+}
+
 // Moves to a sky in which nodes have been added, moved or retired, and books every tile afresh.
 pub fn World.change_sky(edit self, sky: Sky) {
   claim only_retires(sky, @network.sky)
@@ -133,6 +154,7 @@ pub fn World.change_sky(edit self, sky: Sky) {
   if not @network.rearrange(sky) { panic("a node can only be removed by retiring it") }
   @remove_retired()
   @book_routes()
+  @trade_routes()
 
   after = @hops()
   for hop in before {
@@ -140,6 +162,20 @@ pub fn World.change_sky(edit self, sky: Sky) {
       @recent_cuts.push(Cut { hop, moment: @moment() })
     }
   }
+}
+
+pub fn World.hold(edit self) {
+  claim identical(self, World { ..old self, is_held: true })
+
+  @is_held = true
+}
+
+pub fn World.let_go(edit self) {
+  claim not @is_held and only_hastens(old @network, @network)
+
+  if not @is_held { return }
+  @is_held = false
+  @trade_routes()
 }
 
 // The hops that are under way.
@@ -252,4 +288,28 @@ fn World.offer_routes(edit self) -> Bool {
 
   proof if not has_changed { network.booked_up_if_cut_off(@network) }
   has_changed
+}
+
+// A tile that's booked, or trades its route, frees room that another had to do without. So the
+// offers go round until none is taken.
+fn World.trade_routes(edit self) {
+  claim only_hastens(old @network, @network)
+  claim if (old @network).is_booked_up() { @network.is_booked_up() }
+  claim @is_held or @network.has_no_faster_route()
+
+  if @is_held { return }
+  while @offer_trades() { @book_routes() }
+}
+
+// Offers each booked tile a faster route, oldest first. Returns whether any took one.
+fn World.offer_trades(edit self) -> Bool {
+  claim only_hastens(old @network, @network)
+  claim result or (identical(@network, old @network) and @network.has_no_faster_route())
+
+  var has_traded = false
+  for index in 0..@network.tiles.size {
+    if @network.tiles[index].has_route() and @network.book(index) { has_traded = true }
+  }
+
+  has_traded
 }

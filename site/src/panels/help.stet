@@ -16,8 +16,9 @@ pub view Help() {
     </p>
     <p>
       "Orbits are predictable, so each tile is booked all the way down, on the earliest route that "
-      "has room. If you move anything, every tile is booked again. A beam that you cut loses "
-      "nothing, since the sender keeps its tile until the next holder has it."
+      "has room, and trades that for a faster one if one comes free. If you move anything, every "
+      "tile is booked again. A beam that you cut loses nothing, since the sender keeps its tile "
+      "until the next holder has it."
     </p>
     <p>
       "The ring follows one tile, and the dots are the route that's booked for it. Tap any tile in "
