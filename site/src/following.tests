@@ -17,11 +17,7 @@ test "a tap in the panorama tells that tile's story, and draws the way that it c
   probe.tab.click("Pause")
   probe.draw()
   before = crossings.map(at => probe.brightest(at))
-  side = probe.tab.bounding_box(css("#panorama")).width / 48.0
-  (column, row) = (F64(journey.cell.column) + 0.5, F64(journey.cell.row) + 0.5)
-  probe.tab.point_at(css("#panorama"), column * side, row * side)
-  probe.tab.pointer_down()
-  probe.tab.pointer_up()
+  probe.tap_tile(0)
   probe.draw()
 
   // This tile never had to wait, so it took one beat in the camera and one for each hop.

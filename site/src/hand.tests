@@ -1,5 +1,7 @@
 import test_tabs { css, wait }
 import vectors
+import ./builder
+import ./orbits
 import ./probe { Probe, polar }
 
 with test_tabs
@@ -142,6 +144,45 @@ test "a beam that's cut breaks up, and its tile goes back to waiting" {
   (from, to) = (probe.place(3), probe.place(26))
   dash = probe.brightest(from.mix(to, 0.41))
   expect dash > 500 and dash > probe.brightest(from.mix(to, 0.473)) + 100
+}
+
+type Ending = lift | cancel | arrow_key
+
+// Harbor goes 5 degrees counterclockwise at the start of beat 143. Tile 268 is first booked for
+// beat 149, and can trade that for 148.
+test "tiles trade their routes as soon as nothing is held, even while the world is paused" {
+  set_time_limit(5m)
+  var probe = Probe()
+  probe.play(412)
+  probe.tab.click("Pause")
+  probe.tap_tile(267)
+
+  // A drag that starts on the bare ground holds nothing.
+  ending = each(Ending.all)
+  from = if ending == :arrow_key { polar(0.5, 0.0) } else { probe.place(26) }
+  (start, end) = (probe.pixel(from), probe.pixel(from.rotate(polar(1.0, -5.0))))
+  probe.tab.finger_down(css("#sky"), start.x, start.y)
+  probe.tab.finger_move(css("#sky"), start.x + 40.0, start.y + 40.0)
+  probe.tab.finger_move(css("#sky"), end.x, end.y)
+  wait(100ms)
+  if ending != :arrow_key {
+    expect probe.tab.texts(css(".outcome")) == ["lands in 2.4 s"]
+  }
+
+  match ending {
+    :lift => probe.tab.finger_up()
+    :cancel => probe.tab.cancel_touch()
+    :arrow_key => probe.tab.press("left")
+  }
+
+  expect probe.tab.texts(css(".outcome")) == ["lands in 2.0 s"]
+
+  // Harbor's timetable has a mark for each tile, in the beat before it lands.
+  builder.nudge(edit probe.twin, 26, 0, -5 * orbits.degree)
+  for ahead in 0..12 {
+    expect probe.tab.count(css(".booked[x='{ahead}']"))
+      == probe.twin.network.tiles.count(tile => tile.ends() == 144 + ahead)
+  }
 }
 
 test "a finger drags a satellite, and a second finger doesn't disturb it" {

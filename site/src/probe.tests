@@ -1,6 +1,7 @@
 // Helpers for the tests that look at the page.
 import test_tabs { BrowserTab, TestColor, css, open_blank_tab, wait }
 import vectors { Vec2, vec2 }
+import ./album
 import ./fleet { Node }
 import ./orbits { Instant, Orbit }
 import ./session
@@ -89,6 +90,14 @@ pub fn Probe.point(self, at: Vec2<F64>) { @tab.point_at(css("#sky"), @pixel(at).
 
 pub fn Probe.tap(self, at: Vec2<F64>) {
   @point(at)
+  @tab.pointer_down()
+  @tab.pointer_up()
+}
+
+// Taps a tile's place in the panorama.
+pub fn Probe.tap_tile(self, tile: Size) {
+  (cell, side) = (album.cell_of(tile), @tab.bounding_box(css("#panorama")).width / 48.0)
+  @tab.point_at(css("#panorama"), (F64(cell.column) + 0.5) * side, (F64(cell.row) + 0.5) * side)
   @tab.pointer_down()
   @tab.pointer_up()
 }

@@ -78,6 +78,11 @@ pub fn add(role: Role, radius: Int, angle: Angle) -> Bool {
   true
 }
 
+// Says whether the pointer is carrying something. Tiles don't trade their routes while it is.
+pub fn set_held(is_held: Bool) {
+  if is_held { @world.hold() } else { @world.let_go() }
+}
+
 // A satellite that's retiring may go while it's being dragged, and mustn't be brought back.
 pub fn move(node: Node, radius: Int, angle: Angle, is_held: Bool = false) {
   if not @world.network.sky.has(node) { return }

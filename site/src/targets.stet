@@ -4,6 +4,7 @@ import ./builder { Ring }
 import ./draw/craft
 import ./fleet { Node }
 import ./orbits { Angle }
+import ./sky { Sky }
 import ./world { World }
 
 // How near the pointer has to be to a node, in planet radii.
@@ -13,6 +14,15 @@ const grab_distance: F32 = 0.19
 const margin = 700
 
 pub type Target = node(Node) | ring(Ring) | ground | space | nothing
+
+// Whether there's something to carry. What was pressed may have been retired since.
+pub fn Target.is_in(self, sky: Sky) -> Bool {
+  match self {
+    :node(node) => sky.has(node)
+    :ring(ring) => ring.nodes.any(node => sky.has(node))
+    :ground | :space | :nothing => false
+  }
+}
 
 pub fn radius_at(at: Vec2) -> Int { (at.length() * F32(orbits.planet_radius)).to_int_clamped() }
 

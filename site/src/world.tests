@@ -106,6 +106,7 @@ fn crowded() -> World {
 test "a drag in the most crowded sky doesn't take seconds for each frame" {
   set_time_limit(30s)
   var world = crowded()
+  world.hold()
   for frame in 0..10 {
     move(edit world, station, Orbit.grounded((89 - frame) * degree, 0))
     expect world.network.tiles.count(tile => tile.has_route()) >= 64
@@ -125,6 +126,7 @@ test "a drag of any satellite is quick, wherever the fleet is bunched" {
     sky.place(station, Orbit.grounded(dice.below(180) * degree, 0))
     var world = World(sky)
     world.pass(8 * moments_per_beat)
+    world.hold()
     for _ in 0..3 {
       move(edit world, dice.below(station), circling(15_000, 235 + dice.below(70)))
     }
