@@ -202,6 +202,17 @@ pub spec fn Network.has_no_faster_route(self) -> Bool {
   }
 }
 
+// The same for the oldest `count` tiles.
+pub spec fn Network.are_on_fastest_routes(self, count: Size) -> Bool {
+  every index, tile in @tiles {
+    every other: Tile {
+      if index < count and tile.has_route() and @would_allow(index, other) {
+        tile.ends() <= other.ends()
+      }
+    }
+  }
+}
+
 // Books a tile on the earliest route that has room, if that lands it sooner than any that it has.
 // The route begins with the next beat, and a hop that's under way in this one goes on.
 pub fn Network.book(edit self, index: Size) -> Bool {

@@ -81,9 +81,13 @@ pub fn World.pass(edit self, moments: Size) {
     @part -= moments_per_beat
     @finish_beat()
     @remove_retired()
+    older = copy @network.tiles
     @take_pictures()
     @book_routes()
-    @trade_routes()
+
+    // New tiles only take room. So if the older ones are as they were, none of those can gain, and
+    // searching for each of them on every beat would make a crowded sky stutter.
+    @trade_routes(first: if @network.tiles[..older.size] == older { older.size } else { 0 })
   }
 }
 
@@ -291,23 +295,30 @@ fn World.offer_routes(edit self) -> Bool {
 }
 
 // A tile that's booked, or trades its route, frees room that another had to do without. So the
-// offers go round until none is taken.
-fn World.trade_routes(edit self) {
+// offers go round until none is taken. The first round leaves out the tiles before `first`.
+fn World.trade_routes(edit self, first: Size = 0) {
   claim only_hastens(old @network, @network)
   claim if (old @network).is_booked_up() { @network.is_booked_up() }
-  claim @is_held or @network.has_no_faster_route()
+  claim if (old @network).are_on_fastest_routes(first) {
+    @is_held or @network.has_no_faster_route()
+  }
 
   if @is_held { return }
-  while @offer_trades() { @book_routes() }
+  var from = first
+  while @offer_trades(from) {
+    @book_routes()
+    from = 0
+  }
 }
 
 // Offers each booked tile a faster route, oldest first. Returns whether any took one.
-fn World.offer_trades(edit self) -> Bool {
+fn World.offer_trades(edit self, first: Size) -> Bool {
   claim only_hastens(old @network, @network)
-  claim result or (identical(@network, old @network) and @network.has_no_faster_route())
+  claim result or identical(@network, old @network)
+  claim if not result and @network.are_on_fastest_routes(first) { @network.has_no_faster_route() }
 
   var has_traded = false
-  for index in 0..@network.tiles.size {
+  for index in first..@network.tiles.size {
     if @network.tiles[index].has_route() and @network.book(index) { has_traded = true }
   }
 

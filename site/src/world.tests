@@ -134,3 +134,14 @@ test "a drag of any satellite is quick, wherever the fleet is bunched" {
     expect world.network.tiles.size >= 64
   }
 }
+
+// This too is tested by its time limit. Searching again for every tile would take a minute.
+test "a beat in the most crowded sky is quick, if it gives back no room" {
+  set_time_limit(20s)
+  start = crowded()
+  for _ in 0..10 {
+    var world = copy start
+    world.pass(30 * moments_per_beat)
+    expect world.network.tiles.count(tile => tile.has_route()) == 100
+  }
+}
