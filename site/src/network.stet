@@ -194,13 +194,7 @@ pub spec fn Network.is_booked_up(self) -> Bool {
 }
 
 // No tile that's booked has a way down that would land it sooner.
-pub spec fn Network.has_no_faster_route(self) -> Bool {
-  every index, tile in @tiles {
-    every other: Tile {
-      if tile.has_route() and @would_allow(index, other) { tile.ends() <= other.ends() }
-    }
-  }
-}
+pub spec fn Network.has_no_faster_route(self) -> Bool { @are_on_fastest_routes(@tiles.size) }
 
 // The same for the oldest `count` tiles.
 pub spec fn Network.are_on_fastest_routes(self, count: Size) -> Bool {
@@ -256,6 +250,7 @@ pub fn Network.advance(edit self) -> List<Tile> {
   claim @now == old @now + 1
   claim result == (old @tiles).filter(tile => fleet.is_station(tile.holder(@now)))
   claim @tiles == (old @tiles).filter(tile => not fleet.is_station(tile.holder(@now)))
+  claim if (old self).has_no_faster_route() { @has_no_faster_route() }
 
   next = @now + 1
   proof landing_frees(@tiles, next)
@@ -264,6 +259,7 @@ pub fn Network.advance(edit self) -> List<Tile> {
   @tiles = @tiles.filter(tile => not fleet.is_station(tile.holder(next)))
   @landed += arrived.size
   @now = next
+  proof time_opens_nothing(old self, self)
   arrived
 }
 
@@ -279,6 +275,8 @@ pub fn Network.rearrange(edit self, sky: Sky) -> Bool {
   claim if result {
     every tile in @tiles { tile.ends() <= @now + 1 }
   }
+
+  claim if result { @has_no_faster_route() }
 
   // A tile only ever goes on to the node that it was already being sent to.
   claim every i, tile in old @tiles {

@@ -75,19 +75,17 @@ pub fn World.pass(edit self, moments: Size) {
   while @part >= moments_per_beat {
     invariant @network.now * moments_per_beat + @part
       == before.now * moments_per_beat + old @part + moments
-    invariant only_retires(before.sky, @network.sky)
+    invariant only_retires(before.sky, @network.sky) and @network.taken >= before.taken
+    invariant if not @is_held and before.has_no_faster_route() { @network.has_no_faster_route() }
     invariant if has_all_of(@network.sky, before.sky) { keeps_bookings(before, @network) }
 
     @part -= moments_per_beat
     @finish_beat()
     @remove_retired()
-    older = copy @network.tiles
-    @take_pictures()
-    @book_routes()
-
-    // New tiles only take room. So if the older ones are as they were, none of those can gain, and
-    // searching for each of them on every beat would make a crowded sky stutter.
-    @trade_routes(first: if @network.tiles[..older.size] == older { older.size } else { 0 })
+    spec middle = @network
+    prove if has_all_of(@network.sky, before.sky) { keeps_bookings(before, middle) }
+    @begin_beat()
+    proof if has_all_of(@network.sky, before.sky) { keeps_on(before, middle, @network) }
   }
 }
 
@@ -118,6 +116,13 @@ spec fn keeps_bookings(before: Network, after: Network) -> Bool {
   }
 }
 
+// A booking that has been kept so far is kept through the start of another beat.
+proof fn keeps_on(first: Network, second: Network, third: Network) {
+  require keeps_bookings(first, second) and first.taken <= second.taken
+  require only_hastens(second, third) and has_fresh_ids(second, third)
+  claim keeps_bookings(first, third)
+}
+
 // A tile that had a route has the same one, or one that lands sooner.
 spec fn is_no_worse(before: Tile, after: Tile) -> Bool {
   not before.has_route() or after == before or (after.has_route() and after.ends() < before.ends())
@@ -139,12 +144,16 @@ spec fn only_adds(before: Network, after: Network) -> Bool {
     }
 }
 
-// It has done no more than book tiles, or trade their routes for faster ones.
+// It has done no more than book or take tiles, or trade their routes for faster ones.
 spec fn only_hastens(before: Network, after: Network) -> Bool {
   identical(after.sky, before.sky)
     and moves_nothing(before, after)
-    and after.taken == before.taken
     and every i, tile in before.tiles { is_no_worse(tile, after.tiles[i]) }
+}
+
+// A new tile can't be mistaken for one that has landed.
+spec fn has_fresh_ids(before: Network, after: Network) -> Bool {
+  every i in before.tiles.size..after.tiles.size { after.tiles[i].id >= before.taken }
 }
 
 // Moves to a sky in which nodes have been added, moved or retired, and books every tile afresh.
@@ -175,7 +184,9 @@ pub fn World.hold(edit self) {
 }
 
 pub fn World.let_go(edit self) {
-  claim not @is_held and only_hastens(old @network, @network)
+  claim not @is_held
+    and only_hastens(old @network, @network)
+    and @network.taken == old @network.taken
 
   if not @is_held { return }
   @is_held = false
@@ -225,6 +236,7 @@ fn World.remove_retired(edit self) {
   claim @network.taken == before.taken
   claim if has_all_of(@network.sky, before.sky) { identical(@network, before) }
   claim has_no_idle_retiree(@network)
+  claim if before.has_no_faster_route() { @network.has_no_faster_route() }
 
   placed = @network.sky.placed()
   for index, (node, _) in placed {
@@ -241,12 +253,30 @@ fn World.remove_retired(edit self) {
   }
 }
 
+// Takes the beat's pictures, and gives every tile the best route that it can have.
+fn World.begin_beat(edit self) {
+  spec before = old @network
+  claim only_hastens(before, @network) and @network.is_booked_up()
+  claim has_fresh_ids(before, @network)
+  claim if before.has_no_faster_route() { @is_held or @network.has_no_faster_route() }
+
+  older = copy @network.tiles
+  @take_pictures()
+  @book_routes()
+
+  // New tiles only take room. So if the older ones are as they were, none of those can gain, and
+  // searching for each of them on every beat would make a crowded sky stutter.
+  is_unchanged = @network.tiles[..older.size] == older
+  proof if is_unchanged { network.newcomers_open_nothing(before, @network) }
+  @trade_routes(first: if is_unchanged { older.size } else { 0 })
+}
+
 fn sees_sunset(orbit: Orbit, moment: Instant) -> Bool {
   orbits.swing(dusk, orbit.angle_at(moment)).abs() <= dusk_reach
 }
 
 fn World.take_pictures(edit self) {
-  claim only_adds(old @network, @network)
+  claim only_adds(old @network, @network) and has_fresh_ids(old @network, @network)
 
   now = @network.now
   for (node, orbit) in @network.sky.placed() {
@@ -297,7 +327,7 @@ fn World.offer_routes(edit self) -> Bool {
 // A tile that's booked, or trades its route, frees room that another had to do without. So the
 // offers go round until none is taken. The first round leaves out the tiles before `first`.
 fn World.trade_routes(edit self, first: Size = 0) {
-  claim only_hastens(old @network, @network)
+  claim only_hastens(old @network, @network) and @network.taken == old @network.taken
   claim if (old @network).is_booked_up() { @network.is_booked_up() }
   claim if (old @network).are_on_fastest_routes(first) {
     @is_held or @network.has_no_faster_route()
@@ -313,7 +343,7 @@ fn World.trade_routes(edit self, first: Size = 0) {
 
 // Offers each booked tile a faster route, oldest first. Returns whether any took one.
 fn World.offer_trades(edit self, first: Size) -> Bool {
-  claim only_hastens(old @network, @network)
+  claim only_hastens(old @network, @network) and @network.taken == old @network.taken
   claim result or identical(@network, old @network)
   claim if not result and @network.are_on_fastest_routes(first) { @network.has_no_faster_route() }
 

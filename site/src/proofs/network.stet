@@ -168,3 +168,115 @@ pub proof fn booked_up_if_no_station(network: Network) {
     prove keeps_to_timetable(other, network.sky, other.ends() - 1)
   }
 }
+
+// ## Which tiles can't gain
+
+// Each route that the search would count is a way down that the rules allow.
+proof fn route_is_allowed(network: Network, index: Size, route: List<Node>) {
+  require index < network.tiles.size and routing.is_route(network, network.tiles[index], route)
+  claim any other: Tile {
+    network.would_allow(index, other) and other.ends() == network.now + route.size
+  }
+
+  spec tile = network.tiles[index]
+  spec booked = Tile { id: tile.id, starts: network.now, stops: [tile.holder(network.now)] + route }
+  booking_fits(network, index, route, booked)
+  prove network.would_allow(index, booked)
+}
+
+// A route that's free once a beat has ended was free before, with that beat's step in front.
+proof fn was_a_route(before: Network, after: Network, tile: Tile, route: [Node]) {
+  require has_advanced(before, after) and after.tiles.has(tile)
+  require routing.is_route(after, tile, route) and route.size <= lookahead
+  claim routing.is_route(before, tile, [tile.holder(after.now)] + route)
+
+  prove before.tiles.has(tile)
+
+  landed_tiles_take_no_room(before.tiles, after.now)
+  spec longer = [tile.holder(after.now)] + route
+  prove routing.can_step(before, tile, longer[0], longer[1], after.now)
+  prove every k in 1..route.size {
+    routing.can_step(before, tile, route[k - 1], route[k], after.now + k)
+  }
+}
+
+proof fn landed_tiles_take_no_room(tiles: [Tile], next: Beat) {
+  require every tile in tiles {
+    not fleet.is_station(tile.holder(next)) or tile.ends() <= next
+  }
+
+  spec left = tiles.filter(tile => not fleet.is_station(tile.holder(next)))
+  claim every a: Node, b: Node, beat: Beat {
+    if beat >= next { traffic(left, a, b, beat) == traffic(tiles, a, b, beat) }
+  }
+
+  claim every node: Node, beat: Beat {
+    if beat >= next and not fleet.is_station(node) {
+      load(left, node, beat) == load(tiles, node, beat)
+    }
+  }
+}
+
+spec fn has_advanced(before: Network, after: Network) -> Bool {
+  after.now == before.now + 1
+    and identical(after.sky, before.sky)
+    and after.tiles == before.tiles.filter(tile => not fleet.is_station(tile.holder(after.now)))
+}
+
+proof fn stays_fastest(before: Network, after: Network, tile: Tile, route: List<Node>) {
+  require has_advanced(before, after) and before.has_no_faster_route()
+  require after.tiles.has(tile) and tile.has_route() and routing.is_route(after, tile, route)
+  claim tile.ends() <= after.now + route.size
+
+  prove before.tiles.has(tile)
+
+  if route.size > lookahead { return }
+  was_a_route(before, after, tile, route)
+  if before.tiles.find(tile) is some(index) {
+    route_is_allowed(before, index, [tile.holder(after.now)] + route)
+  }
+}
+
+// The end of a beat gives no tile a faster route.
+proof fn time_opens_nothing(before: Network, after: Network) {
+  require has_advanced(before, after)
+  claim if before.has_no_faster_route() { after.has_no_faster_route() }
+
+  if not before.has_no_faster_route() { return }
+  prove every index, tile in after.tiles {
+    every other: Tile {
+      if tile.has_route() and after.would_allow(index, other) { tile.ends() <= other.ends() }
+    }
+  } by {
+    search_misses_nothing(after, index)
+    stays_fastest(before, after, tile, other.stops[1..])
+  }
+}
+
+// Nor do new tiles, whatever is booked for them.
+pub proof fn newcomers_open_nothing(before: Network, after: Network) {
+  require after.now == before.now and identical(after.sky, before.sky)
+  require before.tiles.size <= after.tiles.size and after.tiles[..before.tiles.size] == before.tiles
+  claim if before.has_no_faster_route() { after.are_on_fastest_routes(before.tiles.size) }
+
+  prove every index in 0..before.tiles.size {
+    every other: Tile {
+      if after.would_allow(index, other) { before.would_allow(index, other) }
+    }
+  } by {
+    prove every beat in before.now + 1..other.ends() {
+      overbooks_nothing(before.tiles.with_item_at(index, other), beat)
+    } by {
+      fewer_fit(
+        before.tiles.with_item_at(index, other),
+        after.tiles.with_item_at(index, other),
+        beat,
+      )
+    }
+  }
+}
+
+proof fn fewer_fit(some_tiles: [Tile], tiles: [Tile], beat: Beat) {
+  require some_tiles.size <= tiles.size and tiles[..some_tiles.size] == some_tiles
+  claim if overbooks_nothing(tiles, beat) { overbooks_nothing(some_tiles, beat) }
+}
