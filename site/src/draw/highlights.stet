@@ -8,7 +8,7 @@ import ../sky { radio_range }
 import ../story { Story }
 import ../world { World }
 import ./craft { antenna }
-import ./geometry { View, from_line }
+import ./geometry { View }
 import ./lights { Circle, Lights }
 import ./trail
 
@@ -36,18 +36,23 @@ fn add_ring(edit lights: Lights, orbit: Orbit, strength: F32) {
   lights.add_circle(Circle { center: Vec2.zero(), radius, color, width: 0.012, glow: 0.05 })
 }
 
-// Lights the part of the sky that the selected node can see: what's in range of its radio, and
-// isn't behind the planet.
+// Lights the part of the sky in which a satellite would have a link to the selected node: what's in
+// range of its radio, and in sight with the clearance to spare.
 pub fn Highlights.draw_field_of_view(self, edit pass: RenderPass, world: World, view: View) {
-  eye = geometry.place_of(orbit_of(world, @selected) else return, world.moment()) * 1.002
+  orbit = orbit_of(world, @selected) else return
+  eye = geometry.place_of(orbit, world.moment())
+  reach = F32(orbits.radians(orbit.horizon - orbits.clearance))
   range = F32(radio_range) / F32(planet_radius)
   pass.draw_quads(
     gpu.Buffer.of([eye]),
     :add,
     at => Quad.square(at, range + 0.02),
     (pixel, at) => {
-      distance = (pixel.position_2d() - at).length()
-      in_sight = smoothstep(1, 1.002, from_line(Vec2.zero(), at, pixel.position_2d()))
+      point = pixel.position_2d()
+      (distance, radius) = ((point - at).length(), point.length())
+      separation = at.cross(point).abs().atan2(at.dot(point))
+      horizon = max(radius * radius - 1, 0).sqrt().atan2(1)
+      in_sight = smoothstep(1, 1.002, radius) * view.cover((separation - reach - horizon) * radius)
       rim = 0.5 + smoothstep(range - 0.3, range, distance) * 0.5
       rgb(0.003, 0.012, 0.022).with_alpha(in_sight * view.cover(distance - range) * rim)
     },
