@@ -32,9 +32,10 @@ view Progress() {
 
 view Route(story: Story) {
   live now = session.network.now
+  live name = tile_name(story, session.world.album.sunset)
 
   <div class="route">
-    <span>"Tile {story.tile % album.tiles_per_sunset + 1}"</span>
+    <span>{@name}</span>
     <ol>
       for index, stay in story.stays(@now) key index {
         <li class="role-{fleet.role(stay.node).name}" class.current={stay.is_current}>
@@ -45,6 +46,15 @@ view Route(story: Story) {
     </ol>
     <span class="outcome">{outcome(story, @now)}</span>
   </div>
+}
+
+fn tile_name(story: Story, sunset_on_show: Int) -> Text {
+  name = "Tile {story.tile % album.tiles_per_sunset + 1}"
+  if story.cell.sunset == sunset_on_show {
+    name
+  } else {
+    "{name} of sunset {story.cell.sunset + 1}"
+  }
 }
 
 fn outcome(story: Story, now: Int) -> Text {

@@ -11,20 +11,20 @@ fn left_for(beats: Size, width: Int = 1200, height: Int = 700) -> Probe {
   probe
 }
 
-fn tile_name(probe: Probe) -> Text { probe.tab.texts(css(".route > span"))[0] }
+fn shown_name(probe: Probe) -> Text { probe.tab.texts(css(".route > span"))[0] }
 
 test "a tile of the next sunset says so, and one of the picture on show doesn't" {
   set_time_limit(5m)
   probe = left_for(175)
   expect probe.tab.texts(css(".progress > *"))[..2] == ["Sunset 1", "came down in 82 s"]
-  expect tile_name(probe) == "Tile 43 of sunset 2"
+  expect shown_name(probe) == "Tile 43 of sunset 2"
   probe.tap_tile(42)
-  expect tile_name(probe) == "Tile 43"
+  expect shown_name(probe) == "Tile 43"
 }
 
 // The tile that a reader would take the caption to mean, going by the panorama that's on show.
 fn named_tile(probe: Probe) -> Size {
-  (tile, other) = tile_name(probe).cut_text(" of sunset ")
+  (tile, other) = shown_name(probe).cut_text(" of sunset ")
   on_show = probe.tab.texts(css(".progress strong"))[0].replace("Sunset ", "")
   expect other != on_show
   sunset = (other else on_show).to_int() else panic("the sunset has no number")
