@@ -1,4 +1,4 @@
-import test_tabs { css }
+import test_tabs { BoundingBox, css, wait }
 import ../probe { Probe }
 
 with test_tabs
@@ -42,4 +42,50 @@ test "as one sunset gives way to the next, the caption tells of the tile that it
   }
 
   expect probe.twin.album.sunset == 1
+}
+
+// ## Fitting
+
+fn is_inside(box: BoundingBox, frame: BoundingBox) -> Bool {
+  frame.x - 0.5 <= box.x
+    and box.x + box.width <= frame.x + frame.width + 0.5
+    and frame.y - 0.5 <= box.y
+    and box.y + box.height <= frame.y + frame.height + 0.5
+}
+
+// The parts of the route that can be read, without their waits: the tile, its stops and the
+// outcome. One that's cut off, or that runs into another, is left out.
+fn readable(probe: Probe) -> List<Text> {
+  parts = css(".route > span, .route li")
+  (boxes, frame) = (probe.tab.bounding_boxes(parts), probe.tab.bounding_box(css(".caption")))
+  var found = List<Text>()
+  for k, text in probe.tab.texts(parts) {
+    middle = BoundingBox {
+      x: boxes[k].x + 1.0,
+      y: boxes[k].y + 4.0,
+      width: boxes[k].width - 2.0,
+      height: boxes[k].height - 8.0,
+    }
+
+    if is_inside(boxes[k], frame) and boxes.count(box => box.overlaps(middle)) == 1 {
+      found.push(text.cut_text(" waits").0)
+    }
+  }
+
+  found
+}
+
+test "a long route shows its camera, its holder, its station and its outcome" {
+  set_time_limit(10m)
+  probe = left_for(400, 960, 700)
+  probe.tab.click("Pause")
+  expect probe.tab.texts(css(".route .current"))[0].starts_with("Plover")
+  ending = outcome(story.of(probe.twin, 2 * 384 + 124) else panic("there's no such tile"), 440)
+  for (width, height) in [(960, 700), (960, 560), (360, 740)] {
+    probe.tab.resize(width, height)
+    wait(100ms)
+    shown = readable(probe)
+    expect shown[0].starts_with("Tile 125") and shown[1] == "Ember" and shown.has("Plover")
+    expect shown[shown.size - 2..] == ["Harbor", ending]
+  }
 }
