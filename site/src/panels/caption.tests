@@ -1,4 +1,5 @@
 import test_tabs { BoundingBox, css, wait }
+import ../constellations { Constellation }
 import ../probe { Probe }
 
 with test_tabs
@@ -87,5 +88,64 @@ test "a long route shows its camera, its holder, its station and its outcome" {
     shown = readable(probe)
     expect shown[0].starts_with("Tile 125") and shown[1] == "Ember" and shown.has("Plover")
     expect shown[shown.size - 2..] == ["Harbor", ending]
+  }
+}
+
+// The stops that can be read are the route's first and last few and its holder, with one "…" in
+// each gap.
+fn check_route(probe: Probe, told: Story) {
+  (shown, now) = (readable(probe), probe.twin.network.now)
+  expect shown.size == probe.tab.count(css(".route > span, .route li"))
+  expect shown[0] == shown_name(probe) and shown.last() == outcome(told, now)
+
+  stays = told.stays(now)
+  var allowed = List<List<Text>>()
+  for kept in min(2, stays.size)..=stays.size {
+    var names = List<Text>()
+    for k, stay in stays {
+      if stay.is_current or k * 2 < kept or (stays.size - k) * 2 <= kept {
+        names.push(fleet.name(stay.node))
+      } else if names.last() != "…" {
+        names.push("…")
+      }
+    }
+
+    allowed.push(names)
+  }
+
+  expect allowed.has(shown[1..shown.size - 1].list())
+}
+
+const windows = [
+  (240, 500), (320, 568), (360, 740), (740, 360), (960, 560), (960, 700), (1400, 560),
+]
+
+test "in any window, a route keeps its ends and its holder, and the pictures stay where they are" {
+  set_time_limit(10m)
+  var probe = Probe()
+  constellation = each(Constellation.loom, Constellation.necklace)
+  for button in ["Pause", constellation.label] { probe.tab.click(button) }
+  probe.twin = session.started(constellation)
+  stories = probe.twin.album.journeys
+    .filter_map(journey => story.of(probe.twin, journey.tile))
+    .sorted_by(told => (told.hops.size, told.tile))
+  for (width, height) in windows {
+    probe.tab.resize(width, height)
+    probe.tap_tile(stories[0].tile)
+    pictures = probe.tab.bounding_boxes(css("canvas"))
+    for told in stories[stories.size - 6..] {
+      probe.tap_tile(told.tile)
+      check_route(probe, told)
+      expect probe.tab.bounding_boxes(css("canvas")) == pictures
+    }
+  }
+}
+
+test "a route that's being followed stays readable as its words change" {
+  set_time_limit(10m)
+  var probe = left_for(150, 300, 600)
+  for _ in 0..20 {
+    probe.play(2)
+    check_route(probe, story.of(probe.twin, named_tile(probe)) else panic("there's no such tile"))
   }
 }
