@@ -58,15 +58,16 @@ canvas { display: block; }
 .ground { display: grid; justify-content: center; gap: 6px; padding: 10px 8px; border-top: 1px solid var(--line); }
 #panorama { width: calc(100vw - 16px); aspect-ratio: 6 / 1; border-radius: 6px; cursor: pointer; }
 
-/* The caption keeps one size as its words change, so that nothing else has to move. */
-.caption { display: grid; gap: 2px 20px; align-content: start; width: 0; min-width: 100%; height: 68px; overflow: hidden; font-size: 13px; line-height: 20px; }
+/* The caption keeps one size as its words change, so that nothing else has to move. In a window
+   that's narrower than a phone, its words shrink, so that the shortest route still fits two lines. */
+.caption { display: grid; grid-template-columns: minmax(0, 1fr); gap: 2px 20px; align-content: start; width: 0; min-width: 100%; height: 68px; overflow: hidden; font-size: min(13px, 4vw); line-height: 20px; }
 .progress { display: flex; gap: 12px; margin: 0; white-space: nowrap; }
-.route { color: var(--faint); }
+.route { height: 40px; color: var(--faint); }
 .route ol, .route li { display: inline; margin: 0; padding: 0; }
-.route ol { margin-inline: 8px; }
+.route ol { margin-inline: 0.615em; }
 .route li { display: inline-block; }
-.route li + li::before { content: "→"; display: inline-block; text-shadow: none; margin-inline: 5px; color: #69708f; }
-.route small { font-size: 12px; color: var(--faint); }
+.route li + li::before { content: "→"; display: inline-block; text-shadow: none; margin-inline: 0.385em; color: #69708f; }
+.route small { font-size: 0.923em; line-height: 1; color: var(--faint); }
 .route .current { text-shadow: 0 0 8px currentColor; text-decoration: underline; text-underline-offset: 4px; }
 .outcome { display: inline-block; color: #c4ebff; font-variant-numeric: tabular-nums; }
 
@@ -82,11 +83,10 @@ canvas { display: block; }
   .title { grid-area: 1 / 1; z-index: 1; padding: 20px 0 0 20px; pointer-events: none; }
   .controls { grid-area: 2 / 1; z-index: 1; align-self: end; padding: 0 16px 16px 20px; }
   .inspector { grid-area: 1 / 3 / 3 / 4; z-index: 1; padding: 16px 20px 16px 0; }
-  .ground { grid-area: 3 / 1 / 4 / 4; }
+  .ground { grid-area: 3 / 1 / 4 / 4; gap: 4px; padding-block: 8px 2px; }
   #panorama { width: min(100vw - 40px, 120dvh); }
-  .caption { grid-template-columns: auto minmax(0, 1fr); height: 20px; overflow: visible; }
-  .route { display: flex; justify-content: end; overflow: hidden; white-space: nowrap; }
-  .route ol { overflow: hidden; text-overflow: ellipsis; }
+  .caption { grid-template-columns: auto minmax(0, 1fr); height: 40px; overflow: visible; }
+  .route { text-align: right; }
 }
 
 /* When the orbits would clear the panels anyway, the sky runs on behind them. */

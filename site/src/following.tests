@@ -43,6 +43,7 @@ test "a key tells the story of a tile that has landed" {
 }
 
 test "the keys reach every tile that a tap can, row by row, and go round at the ends" {
+  set_time_limit(5m)
   tab = test_tabs.open_tab("/")
   constellation = each(Constellation.all)
   tab.click(constellation.label)

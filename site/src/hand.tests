@@ -153,7 +153,7 @@ type Ending = lift | cancel | arrow_key
 test "tiles trade their routes as soon as nothing is held, even while the world is paused" {
   set_time_limit(5m)
   var probe = Probe()
-  probe.play(412)
+  probe.skip(412)
   probe.tab.click("Pause")
   probe.tap_tile(267)
 

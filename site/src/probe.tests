@@ -29,6 +29,12 @@ pub fn Probe.play(edit self, frames: Size) {
   @twin.pass(frames * @frame_moments)
 }
 
+// The same without drawing, for a test that only reads words.
+pub fn Probe.skip(edit self, frames: Size) {
+  wait(100ms * frames)
+  @twin.pass(frames * @frame_moments)
+}
+
 pub fn Probe.speed_up(edit self) {
   @tab.click("Fast")
   @frame_moments = 750

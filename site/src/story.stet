@@ -37,5 +37,26 @@ pub fn Story.stays(self, now: Beat) -> List<Stay> {
   stays
 }
 
+// This many stays from a route's two ends, and the one that has the tile. A none stands for each
+// run of stays that's left out.
+pub fn abridged(stays: [Stay], kept: Int) -> List<Stay?> {
+  claim every index, stay in stays {
+    if stay.is_current or (kept >= 2 and (index == 0 or index == stays.size - 1)) {
+      result.has(stay)
+    }
+  }
+
+  var shown = List<Stay?>()
+  for index, stay in stays {
+    if stay.is_current or index < kept - kept / 2 or index >= stays.size - kept / 2 {
+      shown.push(stay)
+    } else if shown.last() is not some(none) {
+      shown.push(none)
+    }
+  }
+
+  shown
+}
+
 // The tile in the sky that has the longest way to go, which makes the best story.
 pub fn most_eventful(world: World) -> Size? { world.network.tiles.max_by(tile => tile.ends())?.id }

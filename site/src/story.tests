@@ -35,3 +35,11 @@ test "a story is the same before, during and after the journey, but for who has 
 }
 
 test "a tile that hasn't been taken has no story" { expect of(ferry_ride(1), 2) is none }
+
+test "a route is shortened from the middle, round whoever has the tile" {
+  stays = List.filled_by(7, node => Stay { node, wait: 0, is_current: node == 3 })
+  shown = [2, 3, 5, 6, 7].map(
+    kept => abridged(stays, kept).map(stay => stay.map(it => "{it.node}") else "…").join("")
+  )
+  expect shown == ["0…3…6", "01…3…6", "0123…56", "0123456", "0123456"]
+}

@@ -1,4 +1,5 @@
 // The words under the panorama: how far on it is, and the story of the tile that's followed.
+import browser
 import ../album
 import ../fleet
 import ../following
@@ -6,10 +7,13 @@ import ../session
 import ../story { Story }
 import ../wording
 
+// A route always shows its two ends.
+const fewest_stops = 2
+
 pub view Caption() {
   <div class="caption">
     <Progress/>
-    if following.followed is some(story) { <Route story={story}/> }
+    if following.followed is some(told) { <Route told={told}/> }
   </div>
 }
 
@@ -30,21 +34,61 @@ view Progress() {
   </p>
 }
 
-view Route(story: Story) {
-  live now = session.network.now
-  live name = tile_name(story, session.world.album.sunset)
+// A route has two lines. Only the browser knows how wide words are, so the route is drawn with
+// fewer stops until it fits, which is all done before anything is shown.
+view Route(told: Story) {
+  var lines: HTMLElement? = none
+  var width = 0
+  var kept = fewest_stops
+  var shows_waits = true
+  live name = tile_name(told, session.world.album.sunset)
+  live stays = told.stays(session.network.now)
+  live ending = outcome(told, session.network.now)
 
-  <div class="route">
+  fn watch(element: HTMLElement) {
+    @lines = element
+    ResizeObserver(_ => @width = element.client_width).observe(element)
+  }
+
+  fn fits_with(element: HTMLElement, stops: Int) -> Bool {
+    @kept = stops
+    await next_draw()
+    element.scroll_height <= element.client_height
+  }
+
+  task fit {
+    run while @lines is some(element)
+    restart on @name, @stays, @ending, @width
+
+    @shows_waits = true
+    if await fits_with(element, @stays.size) { return }
+    var most = fewest_stops, too_many = @stays.size
+    while too_many - most > 1 {
+      middle = (most + too_many) / 2
+      if await fits_with(element, middle) { most = middle } else { too_many = middle }
+    }
+
+    // If even the fewest stops are too long, their waits have to go.
+    @shows_waits = await fits_with(element, most)
+  }
+
+  <div class="route" on.mount={watch(element)}>
     <span>{@name}</span>
     <ol>
-      for index, stay in story.stays(@now) key index {
-        <li class="role-{fleet.role(stay.node).name}" class.current={stay.is_current}>
-          {fleet.name(stay.node)}
-          if stay.wait > 0 { <small>" waits {wording.seconds(stay.wait)}"</small> }
-        </li>
+      for index, stop in story.abridged(@stays, @kept) key index {
+        if stop is some(stay) {
+          <li class="role-{fleet.role(stay.node).name}" class.current={stay.is_current}>
+            {fleet.name(stay.node)}
+            if stay.wait > 0 and @shows_waits {
+              <small>" waits {wording.seconds(stay.wait)}"</small>
+            }
+          </li>
+        } else {
+          <li>"…"</li>
+        }
       }
     </ol>
-    <span class="outcome">{outcome(story, @now)}</span>
+    <span class="outcome">{@ending}</span>
   </div>
 }
 

@@ -8,7 +8,7 @@ with test_tabs
 fn left_for(beats: Size, width: Int = 1200, height: Int = 700) -> Probe {
   var probe = Probe(width, height)
   probe.speed_up()
-  probe.play((beats * 1000).ceil_div(probe.frame_moments))
+  probe.skip((beats * 1000).ceil_div(probe.frame_moments))
   probe
 }
 
@@ -37,7 +37,7 @@ test "as one sunset gives way to the next, the caption tells of the tile that it
   set_time_limit(5m)
   var probe = left_for(140)
   for _ in 0..25 {
-    probe.play(4)
+    probe.skip(4)
     told = story.of(probe.twin, named_tile(probe)) else panic("there's no such tile")
     expect probe.tab.texts(css(".outcome")) == [outcome(told, probe.twin.network.now)]
   }
@@ -81,6 +81,7 @@ test "a long route shows its camera, its holder, its station and its outcome" {
   probe = left_for(400, 960, 700)
   probe.tab.click("Pause")
   expect probe.tab.texts(css(".route .current"))[0].starts_with("Plover")
+  expect readable(probe)[1..6] == ["Ember", "Petrel", "Plover", "Vesper", "Harbor"]
   ending = outcome(story.of(probe.twin, 2 * 384 + 124) else panic("there's no such tile"), 440)
   for (width, height) in [(960, 700), (960, 560), (360, 740)] {
     probe.tab.resize(width, height)
@@ -145,7 +146,7 @@ test "a route that's being followed stays readable as its words change" {
   set_time_limit(10m)
   var probe = left_for(150, 300, 600)
   for _ in 0..20 {
-    probe.play(2)
+    probe.skip(2)
     check_route(probe, story.of(probe.twin, named_tile(probe)) else panic("there's no such tile"))
   }
 }
