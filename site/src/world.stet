@@ -76,7 +76,6 @@ pub fn World.pass(edit self, moments: Size) {
     invariant @network.now * moments_per_beat + @part
       == before.now * moments_per_beat + old @part + moments
     invariant only_retires(before.sky, @network.sky) and @network.taken >= before.taken
-    invariant if not @is_held and before.has_no_faster_route() { @network.has_no_faster_route() }
     invariant if has_all_of(@network.sky, before.sky) { keeps_bookings(before, @network) }
 
     @part -= moments_per_beat

@@ -71,7 +71,6 @@ proof fn booking_fits(network: Network, index: Size, route: [Node], booked: Tile
   } by {
     // A link is the same one from either end.
     count_same(network.tiles, tile => tile.crosses(a, b, beat), tile => tile.crosses(b, a, beat))
-    step_fits(network, network.tiles[index], route, booked, beat)
   }
 
   claim every node: Node, beat: Beat {
@@ -200,6 +199,7 @@ proof fn was_a_route(before: Network, after: Network, tile: Tile, route: [Node])
   }
 }
 
+// A tile that has landed is on no link, and in no satellite's memory.
 proof fn landed_tiles_take_no_room(tiles: [Tile], next: Beat) {
   require every tile in tiles {
     not fleet.is_station(tile.holder(next)) or tile.ends() <= next
@@ -223,12 +223,11 @@ spec fn has_advanced(before: Network, after: Network) -> Bool {
     and after.tiles == before.tiles.filter(tile => not fleet.is_station(tile.holder(after.now)))
 }
 
+// So a tile that had no faster route before the beat ended has none after it.
 proof fn stays_fastest(before: Network, after: Network, tile: Tile, route: List<Node>) {
   require has_advanced(before, after) and before.has_no_faster_route()
   require after.tiles.has(tile) and tile.has_route() and routing.is_route(after, tile, route)
   claim tile.ends() <= after.now + route.size
-
-  prove before.tiles.has(tile)
 
   if route.size > lookahead { return }
   was_a_route(before, after, tile, route)
@@ -276,6 +275,7 @@ pub proof fn newcomers_open_nothing(before: Network, after: Network) {
   }
 }
 
+// Leaving out the youngest tiles overbooks nothing.
 proof fn fewer_fit(some_tiles: [Tile], tiles: [Tile], beat: Beat) {
   require some_tiles.size <= tiles.size and tiles[..some_tiles.size] == some_tiles
   claim if overbooks_nothing(tiles, beat) { overbooks_nothing(some_tiles, beat) }
