@@ -212,6 +212,7 @@ pub spec fn Network.are_on_fastest_routes(self, count: Size) -> Bool {
 pub fn Network.book(edit self, index: Size) -> Bool {
   require index < @tiles.size
   spec before = old @tiles[index]
+  claim if not before.has_route() { result == @tiles[index].has_route() }
   claim if result {
     (old self).would_allow(index, @tiles[index])
       and (not before.has_route() or @tiles[index].ends() < before.ends())
