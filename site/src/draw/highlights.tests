@@ -19,7 +19,7 @@ fn lit_from(probe: Probe, place: vectors.Vec2<F64>, points: [vectors.Vec2<F64>])
   selected = points.map(at => probe.brightness(at))
   probe.tap(polar(3.0, 0.0))
   probe.draw()
-  List.filled_by(points.size, k => selected[k] > probe.brightness(points[k]) + 1)
+  List.filled_by(points.size, k => selected[k] > probe.brightness(points[k]))
 }
 
 test "the lit sky stops 6 degrees short of plain sight, for a station and for a relay" {
