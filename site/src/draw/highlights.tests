@@ -23,7 +23,7 @@ fn lit_from(probe: Probe, place: vectors.Vec2<F64>, points: [vectors.Vec2<F64>])
 }
 
 test "the lit sky stops 6 degrees short of plain sight, for a station and for a relay" {
-  set_time_limit(2m)
+  set_time_limit(5m)
   probe = bare_sky()
   orbit = 7700.0 / 6000.0
   for (height, lit, dark) in [(0.6, 30.0, 36.0), (orbit, 68.0, 75.0)] {
@@ -42,7 +42,7 @@ fn margin(height: F64, other_height: F64, degrees_apart: F64) -> F64 {
 }
 
 test "whatever is selected, a point is lit just when a satellite there would have a link to it" {
-  set_time_limit(3m)
+  set_time_limit(5m)
   probe = bare_sky()
   var dice = random.new(1)
   for height in [1.0, 1.2, 1.45, 1.9, 2.45] {

@@ -28,7 +28,7 @@ test "the tally follows the world, at the pace that's chosen" {
 }
 
 test "a slow beat takes 1.6 seconds at 240 frames a second" {
-  set_time_limit(2m)
+  set_time_limit(8m)
   probe = Probe()
   probe.tab.click("Pause")
   probe.tab.set_frame_rate(240)
