@@ -274,13 +274,19 @@ fn sees_sunset(orbit: Orbit, moment: Instant) -> Bool {
   orbits.swing(dusk, orbit.angle_at(moment)).abs() <= dusk_reach
 }
 
+// How many pictures a node tries to take as the present beat begins.
+pub fn World.shots_tried(self, node: Node) -> Size {
+  orbit = @network.sky.orbit(node) else return 0
+  if fleet.role(node) != :camera or @network.sky.is_retiring(node) { return 0 }
+  if sees_sunset(orbit, @network.now * moments_per_beat) { shots_per_beat } else { 0 }
+}
+
 fn World.take_pictures(edit self) {
   claim only_adds(old @network, @network) and has_fresh_ids(old @network, @network)
 
   now = @network.now
-  for (node, orbit) in @network.sky.placed() {
-    if fleet.role(node) != :camera or not sees_sunset(orbit, now * moments_per_beat) { continue }
-    for _ in 0..shots_per_beat {
+  for (node, _) in @network.sky.placed() {
+    for _ in 0..@shots_tried(node) {
       tile = @network.taken
       if @album.wants_tiles() and @network.capture(node) { @album.note_capture(tile, node, now) }
     }
