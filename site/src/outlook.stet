@@ -1,0 +1,92 @@
+// Which forecast is due, and what it's compared with. Working one out takes a while, so each has a
+// number, and one that's overtaken is thrown away when it comes.
+import ./day { Day, day_beats }
+import ./orbits { Beat, moments_per_beat }
+import ./world { World }
+
+// A change that begins less than this long after the last one ended is part of it.
+const pause_between_changes = 2s
+
+// After a change, `unchanged` is what the same beats would have brought without it.
+pub data Forecast { day: Day, unchanged: Day? }
+
+// `start` is the world that the forecast is made from. `unchanged` is the world as it was before
+// the last change, if that's what called for the forecast.
+pub type Outlook {
+  pub readonly number: Size = 0,
+  pub readonly start: World,
+  pub readonly unchanged: World? = none,
+  pub readonly forecast: Forecast? = none,
+  pub readonly is_changing: Bool = false,
+  change_ended: MonotonicTime? = none,
+}
+  claim if @is_changing { @forecast is none and @unchanged is not none }
+  claim if @change_ended is not none { @unchanged is not none }
+  // Whatever makes another forecast due takes the last one off show, and gives out a new number.
+  claim every method {
+    if @number == old @number {
+      identical(@start, old @start) and @is_changing == old @is_changing
+    } else {
+      @number > old @number and @forecast is none
+    }
+  }
+
+pub fn Outlook.new(world: World) -> Outlook { Outlook { start: world } }
+
+// The beat whose start ends the forecast's day.
+pub fn Outlook.last_beat(self) -> Int { @start.network.now + day_beats }
+
+// Calls for a forecast that has no differences, on starting again or at a day's end.
+pub fn Outlook.renew(edit self, world: World) {
+  claim identical(@start, world) and @unchanged is none and @forecast is none and not @is_changing
+
+  self = Outlook { number: @number + 1, start: world }
+}
+
+// `world` is as the change found it.
+pub fn Outlook.begin_change(edit self, world: World, time: MonotonicTime) {
+  require not @is_changing
+  claim @is_changing
+  claim if old @change_ended is some(ended) and time - ended < 2s {
+    identical(@unchanged, old @unchanged)
+  } else {
+    identical(@unchanged, some(world))
+  }
+
+  is_sequel = @change_ended is some(ended) and time - ended < pause_between_changes
+  if not is_sequel { @unchanged = world }
+  @number += 1
+  @forecast = none
+  @is_changing = true
+}
+
+// `world` is as the change left it.
+pub fn Outlook.end_change(edit self, world: World, time: MonotonicTime) {
+  require @is_changing
+  claim identical(@start, world) and identical(@unchanged, old @unchanged)
+  claim @change_ended == time and not @is_changing
+
+  @number += 1
+  @start = world
+  @is_changing = false
+  @change_ended = time
+}
+
+// Puts a forecast on show, unless another has been called for since it was.
+pub fn Outlook.accept(edit self, number: Size, forecast: Forecast) {
+  claim if number == old @number and not @is_changing {
+    identical(self, Outlook { ..old self, forecast })
+  } else {
+    identical(self, old self)
+  }
+
+  if number == @number and not @is_changing { @forecast = forecast }
+}
+
+// The world as it will be in a later beat, if it's left alone.
+pub fn left_until(take world: World, beat: Beat) -> World {
+  require beat >= world.network.now
+
+  world.pass((beat - world.network.now) * moments_per_beat)
+  world
+}

@@ -1,0 +1,63 @@
+import tasks
+import ./builder
+import ./day { figures, fresh }
+import ./orbits { degree }
+
+const harbor = 26
+
+// Makes a change that takes no time.
+fn change(edit outlook: Outlook, edit world: World, step: fn(edit World)) {
+  outlook.begin_change(world, Clock.monotonic())
+  step(edit world)
+  outlook.end_change(world, Clock.monotonic())
+}
+
+// The figures of the forecast that's due, and of the day that it's compared with.
+fn compared(outlook: Outlook) -> List<(Int, Int?, Int)> {
+  unchanged = outlook.unchanged else panic("there's nothing to compare with")
+  [figures(Day(outlook.start)), figures(Day(left_until(unchanged, outlook.start.network.now)))]
+}
+
+test "a change is part of the last if it begins less than two seconds after that ended" {
+  var world = fresh(:loom)
+  var outlook = Outlook(world)
+  change(edit outlook, edit world, (edit it) => _ = builder.add(edit it, :relay, 12_200, 0))
+  expect compared(outlook) == [(799, 36, 150), (771, 38, 179)]
+
+  gap = each(1s, 1999ms, 2s, 3s)
+  _ = tasks.sleep(gap)
+  change(edit outlook, edit world, (edit it) => _ = builder.add(edit it, :station, 6000, 0))
+  expect compared(outlook)
+    == [(919, 22, 42), if gap < 2s { (771, 38, 179) } else { (799, 36, 150) }]
+}
+
+test "the unchanged world is judged on the same beats" {
+  var world = left_until(fresh(:loom), 100)
+  var outlook = Outlook(world)
+  change(edit outlook, edit world, (edit it) => builder.nudge(edit it, harbor, 0, 5 * degree))
+  world.pass(3400)
+  change(edit outlook, edit world, (edit it) => builder.nudge(edit it, harbor, 0, 5 * degree))
+  expect compared(outlook) == [(773, 37, 170), (768, 37, 172)] and outlook.last_beat() == 478
+}
+
+test "a change just after starting again isn't part of one before it" {
+  var world = fresh(:loom)
+  var outlook = Outlook(world)
+  change(edit outlook, edit world, (edit it) => builder.retire(edit it, harbor))
+  world = fresh(:bare)
+  outlook.renew(world)
+  change(edit outlook, edit world, (edit it) => builder.retire(edit it, harbor))
+  expect outlook.unchanged == fresh(:bare)
+}
+
+test "a forecast that was overtaken is thrown away" {
+  var world = fresh(:bare)
+  var outlook = Outlook(world)
+  (number, forecast) = (copy outlook.number, Forecast { day: Day(world), unchanged: none })
+  outlook.accept(number, forecast)
+  expect outlook.forecast == forecast
+
+  change(edit outlook, edit world, (edit it) => builder.retire(edit it, harbor))
+  outlook.accept(number, forecast)
+  expect outlook.forecast is none
+}
