@@ -8,7 +8,7 @@ html, body { margin: 0; background: var(--night); }
 main { position: relative; display: grid; grid-template-columns: 100%; background: var(--night); }
 canvas { display: block; }
 #sky { width: 100%; height: min(100vw, 100dvh); touch-action: none; }
-.title, .controls, .inspector { padding: 16px; }
+.title, .forecast, .controls, .inspector { padding: 16px; }
 .no-gpu { position: absolute; inset: 40dvh 0 auto; width: fit-content; margin: auto; }
 
 .title h1 { margin: 0; font: italic 500 28px/1.1 Georgia, "Times New Roman", serif; letter-spacing: 0; color: #ffe2b8; }
@@ -22,6 +22,15 @@ canvas { display: block; }
 .tally div { flex: 1; display: flex; flex-direction: column-reverse; }
 .tally dt { font-size: 12px; color: var(--faint); }
 .tally dd { margin: 0; font-size: 22px; line-height: 1.2; font-variant-numeric: tabular-nums; }
+
+/* Each part of the forecast keeps one size, with or without its words, so that nothing jumps. */
+.forecast { font-size: min(12px, 3.75vw); line-height: 16px; white-space: nowrap; color: var(--faint); }
+.forecast :is(h2, p, dl, dt, dd) { margin: 0; color: inherit; }
+.forecast header { display: flex; justify-content: space-between; align-items: baseline; height: 22px; }
+.forecast h2 { font: italic 500 1.45em/20px Georgia, "Times New Roman", serif; letter-spacing: 0; color: #ffe2b8; }
+.forecast header p { color: #ffcf87; }
+.figures { display: grid; grid-template-columns: repeat(3, minmax(0, 1fr)); }
+.figures .figure { height: 22px; font-size: 1.67em; line-height: 22px; font-variant-numeric: tabular-nums; color: #fff; }
 
 .controls { display: grid; gap: 6px; align-content: end; }
 .hint { margin: 6px 0 0; font-size: 13px; color: var(--faint); }
@@ -80,9 +89,10 @@ canvas { display: block; }
 @media (min-width: 960px) and (min-height: 560px) {
   main { height: 100dvh; grid-template: auto minmax(0, 1fr) auto / 290px minmax(0, 1fr) 290px; }
   #sky { grid-area: 1 / 2 / 3 / 3; height: 100%; min-height: 0; mask: linear-gradient(90deg, #0000, #000 28px calc(100% - 28px), #0000); }
-  .title { grid-area: 1 / 1; z-index: 1; padding: 20px 0 0 20px; pointer-events: none; }
+  .title { grid-area: 1 / 1; z-index: 1; align-self: start; padding: 20px 0 0 20px; pointer-events: none; }
   .controls { grid-area: 2 / 1; z-index: 1; align-self: end; padding: 0 16px 16px 20px; }
-  .inspector { grid-area: 1 / 3 / 3 / 4; z-index: 1; padding: 16px 20px 16px 0; }
+  .forecast { grid-area: 1 / 3; z-index: 1; padding: 14px 20px 0 0; }
+  .inspector { grid-area: 2 / 3; z-index: 1; padding: 4px 20px 8px 0; }
   .ground { grid-area: 3 / 1 / 4 / 4; gap: 4px; padding-block: 8px 2px; }
   #panorama { width: min(100vw - 40px, 120dvh); }
   .caption { grid-template-columns: auto minmax(0, 1fr); height: 40px; overflow: visible; }

@@ -14,6 +14,7 @@ import ./following
 import ./hand
 import ./panels/caption { Caption }
 import ./panels/controls { Controls, Title }
+import ./panels/forecast { ForecastPanel }
 import ./panels/help { Help }
 import ./panels/inspector { Inspector }
 import ./session
@@ -98,6 +99,7 @@ view Page() {
       ></canvas>
       <Caption/>
     </footer>
+    <ForecastPanel/>
     <Controls/>
     <Inspector/>
     if @has_gpu == false {

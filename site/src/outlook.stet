@@ -43,6 +43,18 @@ pub fn Outlook.renew(edit self, world: World) {
   self = Outlook { number: @number + 1, start: world }
 }
 
+// Moves the world on. The next forecast is called for just as a day ends, wherever in these moments
+// that falls, unless a change is under way.
+pub fn Outlook.pass(edit self, edit world: World, moments: Size) {
+  until = world.moment() + moments
+  while not @is_changing and @last_beat() * moments_per_beat <= until {
+    world.pass(@last_beat() * moments_per_beat - world.moment())
+    @renew(world)
+  }
+
+  world.pass(until - world.moment())
+}
+
 // `world` is as the change found it.
 pub fn Outlook.begin_change(edit self, world: World, time: MonotonicTime) {
   require not @is_changing

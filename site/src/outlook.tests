@@ -61,3 +61,29 @@ test "a forecast that was overtaken is thrown away" {
   outlook.accept(number, forecast)
   expect outlook.forecast is none
 }
+
+test "a day ends as its last beat begins, whatever the frames' lengths, and changes nothing" {
+  var world = fresh(:loom)
+  var outlook = Outlook(world), twin = copy world
+  frame = each(42, 1875, 800_000)
+  while world.network.now < 800 {
+    outlook.pass(edit world, frame)
+    twin.pass(frame)
+    days = (world.network.now - 40) / 375
+    expect outlook.number == days and outlook.start.moment() == (40 + days * 375) * 1000
+  }
+
+  expect world == twin
+}
+
+test "a day doesn't end during a drag, and the forecast at a day's end has no differences" {
+  var world = fresh(:bare)
+  var outlook = Outlook(world)
+  outlook.begin_change(world, Clock.monotonic())
+  outlook.pass(edit world, 400_500)
+  outlook.end_change(world, Clock.monotonic())
+  outlook.pass(edit world, 374_499)
+  expect outlook.unchanged == fresh(:bare) and outlook.last_beat() == 815
+  outlook.pass(edit world, 1)
+  expect outlook.unchanged is none and outlook.last_beat() == 1190
+}

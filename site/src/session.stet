@@ -1,8 +1,11 @@
-// The world that's on the page.
+// The world that's on the page, and its forecast.
+import worker
 import ./builder { Ring }
 import ./constellations { Constellation }
+import ./day { Day }
 import ./fleet { Node, Role }
-import ./orbits { Angle, moments_per_beat }
+import ./orbits { Angle, Beat, moments_per_beat }
+import ./outlook { Forecast, Outlook, left_until }
 import ./world { World, beat_seconds }
 
 // A world has run for this long before it's seen, so that the first picture is a busy one.
@@ -16,6 +19,7 @@ pub table Pace | label: Str | factor: F64 {
 
 pub var constellation = Constellation.loom
 pub var world = started(:loom)
+var outlook = Outlook(@world)
 pub var pace = Pace.steady
 pub var is_paused = false
 var chosen: Node? = fleet.with_role(:station).first()
@@ -39,6 +43,7 @@ pub fn started(constellation: Constellation) -> World {
 pub fn restart(constellation: Constellation) {
   @constellation = constellation
   @world = started(constellation)
+  @outlook.renew(@world)
   @chosen = @world.network.sky.placed().last()?.0
 }
 
@@ -53,7 +58,7 @@ pub fn pass(seconds: F64) {
   due = @moments_owed + beats * F64(moments_per_beat)
   moments = (due + 0.5).floor()  // `round` would take -0.5 to -1.
   @moments_owed = due - moments
-  @world.pass(moments.to_int_clamped())
+  @outlook.pass(edit @world, moments.to_int_clamped())
 }
 
 pub fn toggle_pause() { @is_paused = not @is_paused }
@@ -72,33 +77,84 @@ pub fn select_next() {
   @chosen = nodes.first_where(node => node > current) else nodes.first()
 }
 
+// Every change to the sky goes through here, so that the forecast hears of it.
+fn change(step: fn(edit World)) {
+  if @world.is_held { return step(edit @world) }
+  (before, began) = (copy @world, Clock.monotonic())
+  step(edit @world)
+  if @world.network.sky == before.network.sky { return }
+  @outlook.begin_change(before, began)
+  @outlook.end_change(@world, Clock.monotonic())
+}
+
 // Returns false if the fleet has no more of this role.
 pub fn add(role: Role, radius: Int, angle: Angle) -> Bool {
-  @chosen = builder.add(edit @world, role, radius, angle) else return false
+  var added: Node? = none
+  change((edit it) => added = builder.add(edit it, role, radius, angle))
+  @chosen = added else return false
   true
 }
 
-// Says whether the pointer is carrying something. Tiles don't trade their routes while it is.
+// Says whether the pointer is carrying something. Tiles don't trade their routes while it is, so
+// even a drag that moves nothing is a change.
 pub fn set_held(is_held: Bool) {
-  if is_held { @world.hold() } else { @world.let_go() }
+  if is_held == @world.is_held { return }
+  if is_held {
+    @outlook.begin_change(@world, Clock.monotonic())
+    @world.hold()
+  } else {
+    @world.let_go()
+    @outlook.end_change(@world, Clock.monotonic())
+  }
 }
 
 // A satellite that's retiring may go while it's being dragged, and mustn't be brought back.
 pub fn move(node: Node, radius: Int, angle: Angle, is_held: Bool = false) {
   if not @world.network.sky.has(node) { return }
-  builder.put(edit @world, node, radius, angle, is_held: is_held)
+  change((edit it) => builder.put(edit it, node, radius, angle, is_held: is_held))
 }
 
-pub fn resize(ring: Ring, radius: Int) { builder.resize(edit @world, ring.nodes, radius) }
+pub fn resize(ring: Ring, radius: Int) {
+  change((edit it) => builder.resize(edit it, ring.nodes, radius))
+}
 
 pub fn nudge(height: Int, angle: Int) {
-  if @selected is some(node) { builder.nudge(edit @world, node, height, angle) }
+  if @selected is some(node) {
+    change((edit it) => builder.nudge(edit it, node, height, angle))
+  }
 }
 
 pub fn reverse_selected() {
-  if @selected is some(node) { builder.reverse_ring(edit @world, node) }
+  if @selected is some(node) { change((edit it) => builder.reverse_ring(edit it, node)) }
 }
 
 pub fn retire_selected() {
-  if @selected is some(node) { builder.retire(edit @world, node) }
+  if @selected is some(node) { change((edit it) => builder.retire(edit it, node)) }
+}
+
+// ## The forecast
+
+pub live forecast = @outlook.forecast
+
+task work_out_forecast {
+  run while not @outlook.is_changing
+  restart on @outlook.number
+
+  // A key that's held down would start and stop a worker for each of its repeats.
+  await sleep(100ms)
+  (number, start, unchanged) = (@outlook.number, @outlook.start, @outlook.unchanged)
+  eve = start.network.now
+  (coming, otherwise) = await all(
+    () => await day_after(start, eve),
+    () => if unchanged is some(before) { some(await day_after(before, eve)) } else { none },
+  )
+  @outlook.accept(number, Forecast { day: coming, unchanged: otherwise })
+}
+
+// A worker does this, so that the sky keeps moving. Its script may fail to load for a while.
+fn day_after(from: World, eve: Beat) -> Day {
+  loop {
+    if await worker.run(() => Day(left_until(from, eve))) is some(found) { return found }
+    await sleep(2s)
+  }
 }
