@@ -31,6 +31,9 @@ canvas { display: block; }
 .forecast header p { color: #ffcf87; }
 .figures { display: grid; grid-template-columns: repeat(3, minmax(0, 1fr)); }
 .figures .figure { height: 22px; font-size: 1.67em; line-height: 22px; font-variant-numeric: tabular-nums; color: #fff; }
+.difference { height: 16px; }
+.better { color: #8af0d2; }
+.worse { color: #ff9d8f; }
 
 .controls { display: grid; gap: 6px; align-content: end; }
 .hint { margin: 6px 0 0; font-size: 13px; color: var(--faint); }

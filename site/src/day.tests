@@ -84,6 +84,28 @@ test "a trip that's halfway between two tenths goes up" {
 
 // ## Coming true
 
+// The tiles that have landed as beat 415 begins.
+fn landed_by_415(take world: World) -> Int {
+  world.pass(415 * moments_per_beat - world.moment())
+  world.network.landed
+}
+
+test "the tally goes up from 65 by just the tiles that were forecast" {
+  var enlarged = fresh(:loom), reduced = fresh(:loom)
+  expect enlarged.network.landed == 65 and landed_by_415(enlarged) == 836
+
+  _ = builder.add(edit enlarged, :relay, 12_200, 0)
+  _ = builder.add(edit enlarged, :station, 6000, 0)
+  expect Day(enlarged).landed() == 919 and landed_by_415(enlarged) == 984
+
+  builder.retire(edit reduced, tern)
+  expect Day(reduced).landed() == 696 and landed_by_415(reduced) == 761
+  reduced.pass(11 * moments_per_beat - 1)
+  expect reduced.network.sky.has(tern)
+  reduced.pass(1)
+  expect not reduced.network.sky.has(tern)
+}
+
 // Plays a world for a day in frames of uneven lengths, and writes down what happened from the
 // album and the ticket's own figures.
 fn lived(take world: World, edit dice: random.Rng) -> Day {

@@ -1,5 +1,6 @@
 // The panel that forecasts the coming day.
 import ../day { Day }
+import ../outlook { Forecast }
 import ../session
 
 pub view ForecastPanel() {
@@ -22,10 +23,10 @@ pub view ForecastPanel() {
   </section>
 }
 
-table Measure | label: Str {
-  tiles       | "Tiles to land"
-  trip        | "Average trip"
-  missed      | "Missed shots"
+table Measure | label: Str      | is_more_better: Bool {
+  tiles       | "Tiles to land" | true
+  trip        | "Average trip"  | false
+  missed      | "Missed shots"  | false
 }
 
 // A figure as it's shown, so a trip is in tenths of a second.
@@ -37,16 +38,32 @@ fn Measure.read_from(self, day: Day) -> Int? {
   }
 }
 
-fn Measure.written(self, amount: Int) -> Text {
-  if self == :trip { "{amount / 10}.{amount % 10} s" } else { amount.with_commas() }
+fn Measure.digits(self, amount: Int) -> Text {
+  if self == :trip { "{amount / 10}.{amount % 10}" } else { amount.with_commas() }
+}
+
+fn Measure.figure(self, day: Day) -> Text {
+  amount = @read_from(day) else return "–"
+  "{@digits(amount)}{if self == :trip { " s" } else { "" }}"
+}
+
+fn Measure.difference(self, forecast: Forecast) -> Int? {
+  (try @read_from(forecast.day)) - (try @read_from(try forecast.unchanged))
 }
 
 view Figure(measure: Measure) {
+  live difference = measure.difference(try session.forecast)
+
   <div>
     <dt>{measure.label}</dt>
-    <dd class="figure">
-      if session.forecast is some(forecast) {
-        {measure.read_from(forecast.day).map(amount => measure.written(amount)) else "–"}
+    <dd class="figure">{session.forecast.map(forecast => measure.figure(forecast.day)) else ""}</dd>
+    <dd class="difference">
+      if @difference == 0 {
+        "same"
+      } else if @difference is some(amount) {
+        verdict: Literal = if (amount > 0) == measure.is_more_better { "better" } else { "worse" }
+        sign = if amount > 0 { "+" } else { "−" }
+        <span class={verdict}>"{sign}{measure.digits(amount.abs())} {verdict}"</span>
       }
     </dd>
   </div>

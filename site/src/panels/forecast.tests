@@ -7,6 +7,8 @@ const no_figures: List<Text> = ["", "", ""]
 
 fn figures(tab: BrowserTab) -> List<Text> { tab.texts(css(".figure")) }
 
+fn differences(tab: BrowserTab) -> List<Text> { tab.texts(css(".difference")) }
+
 fn notice(tab: BrowserTab) -> Text { tab.texts(css(".forecast [role=status]")).join("") }
 
 // Long enough for a forecast to be worked out, on a test's clock.
@@ -25,6 +27,7 @@ test "the page opens with a forecast, and each constellation has its own" {
   expect figures(tab) == no_figures and notice(tab) == "Working it out…"
   settle()
   expect figures(tab) == ["771", "3.8 s", "179"] and notice(tab) == ""
+  expect differences(tab) == no_figures
 
   for (button, expected) in [
     ("Necklace", "932, 2.0 s, 10"),
@@ -60,6 +63,69 @@ test "what leaves the sky as it was makes no new forecast" {
     tab.press(key)
     expect figures(tab) == ["771", "3.8 s", "179"]
   }
+}
+
+test "a change is judged by itself, or with one that ended less than two seconds before" {
+  set_time_limit(2m)
+  tab = fresh_loom()
+  tab.press("p")
+  tab.press("l")
+  gap = each(1s, 3s)
+  wait(gap)
+  expect figures(tab) == ["799", "3.6 s", "150"]
+  expect differences(tab) == ["+28 better", "−0.2 better", "−29 better"]
+
+  tab.press("b")
+  expect differences(tab) == no_figures
+  settle()
+  expect figures(tab) == ["919", "2.2 s", "42"]
+  if gap == 3s {
+    expect differences(tab) == ["+120 better", "−1.4 better", "−108 better"]
+  } else {
+    expect differences(tab) == ["+148 better", "−1.6 better", "−137 better"]
+  }
+}
+
+test "a trip has no difference if either side lands nothing" {
+  set_time_limit(2m)
+  tab = fresh_loom()
+  tab.click("Retire")
+  wait(3s)
+  expect figures(tab) == ["0", "–", "909"] and differences(tab) == ["−771 worse", "", "+730 worse"]
+
+  tab.press("b")
+  settle()
+  expect figures(tab)[1].ends_with(" s")
+    and differences(tab)[..2] == ["+{figures(tab)[0]} better", ""]
+
+  tab.click("Loom")
+  settle()
+  expect figures(tab) == ["771", "3.8 s", "179"] and differences(tab) == no_figures
+}
+
+test "two presses in a moving sky are judged against the same beats without them" {
+  set_time_limit(5m)
+  var probe = Probe()
+  probe.skip(60 * 4 + 2)
+  probe.tab.press("right")
+  probe.skip(3 * 4)
+  probe.tab.press("right")
+  settle()
+  expect figures(probe.tab) == ["773", "3.7 s", "170"]
+  expect differences(probe.tab) == ["+5 better", "same", "−2 better"]
+}
+
+test "a whole drag is one change, however long it takes" {
+  set_time_limit(2m)
+  probe = Probe()
+  probe.tab.click("Pause")
+  probe.drag(probe.place(26), polar(1.0, 270.0))
+  wait(2500ms)
+  probe.point(polar(1.0, 240.0))
+  probe.tab.pointer_up()
+  settle()
+  tiles = figures(probe.tab)[0].to_int() else panic("there's no figure")
+  expect tiles > 771 and differences(probe.tab)[0] == "+{tiles - 771} better"
 }
 
 test "a forecast that's overtaken never shows" {
@@ -108,4 +174,22 @@ test "a forecast stands until its day ends, and then the next is made" {
   expect figures(probe.tab) == ["771", "3.8 s", "179"]
   wait(2s)
   expect figures(probe.tab) == ["780", "3.7 s", "165"]
+}
+
+test "the differences stay when a retired satellite leaves, and go at the day's end" {
+  set_time_limit(5m)
+  probe = Probe()
+  for button in ["Pause", "Tern", "Retire", "Fast"] { probe.tab.click(button) }
+  probe.tab.set_frame_rate(4)
+  wait(500ms)
+  probe.tab.click("Play")
+  for time in [0s, 49s] {
+    wait(time)
+    expect figures(probe.tab) == ["696", "4.0 s", "252"]
+    expect differences(probe.tab) == ["−75 worse", "+0.2 worse", "+73 worse"]
+    expect probe.tab.is_visible("Leaves once its tiles are handed on") == (time == 0s)
+  }
+
+  wait(2s)
+  expect figures(probe.tab) != no_figures and differences(probe.tab) == no_figures
 }
