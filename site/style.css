@@ -34,6 +34,9 @@ canvas { display: block; }
 .difference { height: 16px; }
 .better { color: #8af0d2; }
 .worse { color: #ff9d8f; }
+.extremes { display: grid; grid-template-columns: 1fr 1fr; height: 24px; }
+.extremes button { min-height: 0; height: 24px; padding: 0; font-size: inherit; color: inherit; }
+.extremes u { text-underline-offset: 3px; }
 
 .controls { display: grid; gap: 6px; align-content: end; }
 .hint { margin: 6px 0 0; font-size: 13px; color: var(--faint); }
@@ -49,11 +52,12 @@ canvas { display: block; }
 .role-station { color: #8af0d2; }
 
 .inspector { display: flex; flex-direction: column; min-height: 0; }
-.inspector header { display: flex; align-items: start; margin-bottom: 10px; }
+.inspector header { display: flex; align-items: start; }
 .inspector hgroup { flex: 1; min-width: 0; margin: 0; }
 .inspector h2 { margin: 0; font: italic 500 22px/32px Georgia, "Times New Roman", serif; }
 .inspector hgroup p { margin: 0; font-size: 13px; white-space: nowrap; color: var(--faint); }
 .inspector .hint { font-size: 12px; }
+.prospect { flex: none; height: 32px; margin: 2px 0 4px; font-size: min(12px, 3.75vw); line-height: 16px; color: #d5d3e6; }
 
 .axis, .track { display: grid; align-items: center; font-size: 12px; }
 .axis { grid-template-columns: 58px 1fr auto; color: var(--faint); }

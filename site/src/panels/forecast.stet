@@ -1,5 +1,6 @@
 // The panel that forecasts the coming day.
 import ../day { Day }
+import ../fleet { Node }
 import ../outlook { Forecast }
 import ../session
 
@@ -20,8 +21,25 @@ pub view ForecastPanel() {
     <dl class="figures">
       for measure in Measure.all { <Figure measure={measure}/> }
     </dl>
+    <p class="extremes">
+      <Extreme title="Fullest" node={session.forecast?.day.fullest()}/>
+      <Extreme title="Idlest" node={session.forecast?.day.idlest()}/>
+    </p>
   </section>
 }
+
+view Extreme(title: Str, node: Node?) {
+  <span>
+    if node is some(named) {
+      <button class="plain" on.click={session.select(named)}>
+        "{title} "
+        <u class="role-{fleet.role(named).name}">{fleet.name(named)}</u>
+      </button>
+    }
+  </span>
+}
+
+// ## The three figures
 
 table Measure | label: Str      | is_more_better: Bool {
   tiles       | "Tiles to land" | true

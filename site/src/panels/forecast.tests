@@ -11,6 +11,13 @@ fn differences(tab: BrowserTab) -> List<Text> { tab.texts(css(".difference")) }
 
 fn notice(tab: BrowserTab) -> Text { tab.texts(css(".forecast [role=status]")).join("") }
 
+fn extremes(tab: BrowserTab) -> List<Text> { tab.texts(css(".extremes button")) }
+
+// What the selected node will do.
+fn prospect(tab: BrowserTab) -> Text {
+  tab.texts(css(".prospect")).join("").replace("In the coming day it will ", "")
+}
+
 // Long enough for a forecast to be worked out, on a test's clock.
 fn settle() { wait(200ms) }
 
@@ -174,6 +181,7 @@ test "a forecast stands until its day ends, and then the next is made" {
   expect figures(probe.tab) == ["771", "3.8 s", "179"]
   wait(2s)
   expect figures(probe.tab) == ["780", "3.7 s", "165"]
+  expect extremes(probe.tab) == ["Fullest Merlin", "Idlest Heron"]
 }
 
 test "the differences stay when a retired satellite leaves, and go at the day's end" {
@@ -187,9 +195,56 @@ test "the differences stay when a retired satellite leaves, and go at the day's 
     wait(time)
     expect figures(probe.tab) == ["696", "4.0 s", "252"]
     expect differences(probe.tab) == ["−75 worse", "+0.2 worse", "+73 worse"]
+    expect extremes(probe.tab) == ["Fullest Wren", "Idlest Merlin"]
     expect probe.tab.is_visible("Leaves once its tiles are handed on") == (time == 0s)
   }
 
   wait(2s)
   expect figures(probe.tab) != no_figures and differences(probe.tab) == no_figures
+}
+
+// ## Satellites and stations
+
+test "the fullest and the idlest can be selected, and each node tells its part in the day" {
+  set_time_limit(2m)
+  tab = fresh_loom()
+  expect prospect(tab) == "receive 771 tiles."
+  tab.click("Vesper")
+  expect prospect(tab) == "hand on 201 tiles, be full for 21 s and miss 36 shots."
+  tab.click("Fullest Swift")
+  expect tab.texts(css(".inspector h2")) == ["Swift"]
+  expect prospect(tab) == "hand on 185 tiles and be full for 30 s."
+  tab.click("Idlest Kite")
+  expect prospect(tab).starts_with("hand on 136 tiles and ")
+
+  // The keys go on working when the name that has the focus is taken away.
+  tab.press("l")
+  expect extremes(tab).is_empty() and prospect(tab) == "Its forecast isn't ready yet."
+  settle()
+  expect extremes(tab)[1] == "Idlest Ibis" and prospect(tab).starts_with("hand on 94 tiles and ")
+  tab.press("b")
+  settle()
+  expect prospect(tab) == "receive 449 tiles."
+  tab.press("n")
+  tab.click("Harbor")
+  expect prospect(tab) == "receive 470 tiles."
+}
+
+test "no satellite is named that's retiring, and no fullest that's never full" {
+  set_time_limit(2m)
+  tab = open_tab("/")
+  tab.click("Bare")
+  settle()
+  expect extremes(tab) == ["Fullest Vesper", "Idlest Iris"]
+  for _ in 0..2 {
+    tab.click(css(".extremes span:last-child button"))
+    tab.click("Retire")
+    settle()
+  }
+
+  expect extremes(tab).is_empty() and figures(tab)[2] == "0"
+  tab.press("l")
+  tab.press("up")
+  settle()
+  expect extremes(tab) == ["Idlest Swift"] and prospect(tab).ends_with(" and never be full.")
 }

@@ -1,5 +1,6 @@
 // The panel about the node that's selected, with its timetable.
 import icons { Icon }
+import ../day { Work }
 import ../draw/loom
 import ../fleet { Node }
 import ../orbits { Orbit }
@@ -11,6 +12,7 @@ pub view Inspector() {
   <section class="inspector" aria-label="Timetable">
     if session.selected is some(node) {
       <Heading node={node}/>
+      <Prospect node={node}/>
       <Timetable node={node}/>
     } else {
       <p class="hint">"Tap a satellite or a station to see its timetable."</p>
@@ -60,6 +62,31 @@ fn describe(node: Node, orbit: Orbit) -> Text {
     :camera => "Camera, {height} km up, {lap} a lap"
     :relay => "Relay, {height} km up, {lap} a lap"
     :station => "Ground station, {lap} a day"
+  }
+}
+
+view Prospect(node: Node) {
+  <p class="prospect">
+    if session.forecast is some(forecast) {
+      "In the coming day it will {doings(node, forecast.day.work[node])}."
+    } else {
+      "Its forecast isn't ready yet."
+    }
+  </p>
+}
+
+fn doings(node: Node, work: Work) -> Text {
+  handing = "hand on {work.handed_on.with_noun("tile", "tiles")}"
+  filling = if work.full_beats == 0 {
+    "never be full"
+  } else {
+    "be full for {wording.seconds(work.full_beats)}"
+  }
+
+  match fleet.role(node) {
+    :camera => "{handing}, {filling} and miss {work.missed.with_noun("shot", "shots")}"
+    :relay => "{handing} and {filling}"
+    :station => "receive {work.received.with_noun("tile", "tiles")}"
   }
 }
 
