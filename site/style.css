@@ -34,6 +34,14 @@ canvas { display: block; }
 .difference { height: 16px; }
 .better { color: #8af0d2; }
 .worse { color: #ff9d8f; }
+.chart { height: 54px; margin-top: 3px; background: linear-gradient(#ffffff0a 36px, #0000 0); }
+.bars { position: relative; display: flex; height: 36px; margin-bottom: 2px; }
+.bars button { position: relative; flex: 1; min-width: 0; min-height: 0; height: 100%; padding: 0; border-radius: 0; }
+.bars span { position: absolute; bottom: 0; }
+.bars .unchanged { inset-inline: 1px; background: #ffffff38; }
+.bars .coming { inset-inline: 22%; background: #e9b36f; }
+.bars .picked .coming { background: #fff; }
+.bars .present { top: -3px; bottom: -2px; width: 2px; margin-left: -1px; background: #c4ebff; box-shadow: 0 0 0 1px var(--night); pointer-events: none; }
 .extremes { display: grid; grid-template-columns: 1fr 1fr; height: 24px; }
 .extremes button { min-height: 0; height: 24px; padding: 0; font-size: inherit; color: inherit; }
 .extremes u { text-underline-offset: 3px; }

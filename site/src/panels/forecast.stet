@@ -3,6 +3,7 @@ import ../day { Day }
 import ../fleet { Node }
 import ../outlook { Forecast }
 import ../session
+import ./chart { Chart }
 
 pub view ForecastPanel() {
   live is_dragging = session.world.is_held
@@ -21,6 +22,9 @@ pub view ForecastPanel() {
     <dl class="figures">
       for measure in Measure.all { <Figure measure={measure}/> }
     </dl>
+    <div class="chart">
+      if session.forecast is some(forecast) { <Chart forecast={forecast}/> }
+    </div>
     <p class="extremes">
       <Extreme title="Fullest" node={session.forecast?.day.fullest()}/>
       <Extreme title="Idlest" node={session.forecast?.day.idlest()}/>
