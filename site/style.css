@@ -26,6 +26,7 @@ canvas { display: block; }
 /* Each part of the forecast keeps one size, with or without its words, so that nothing jumps. */
 .forecast { font-size: min(12px, 3.75vw); line-height: 16px; white-space: nowrap; color: var(--faint); }
 .forecast :is(h2, p, dl, dt, dd) { margin: 0; color: inherit; }
+.forecast dt { font-size: inherit; }
 .forecast header { display: flex; justify-content: space-between; align-items: baseline; height: 22px; }
 .forecast h2 { font: italic 500 1.45em/20px Georgia, "Times New Roman", serif; letter-spacing: 0; color: #ffe2b8; }
 .forecast header p { color: #ffcf87; }
@@ -69,7 +70,7 @@ canvas { display: block; }
 
 .axis, .track { display: grid; align-items: center; font-size: 12px; }
 .axis { grid-template-columns: 58px 1fr auto; color: var(--faint); }
-.tracks { min-height: 0; overflow-y: auto; scrollbar-width: thin; }
+.contacts { min-height: 0; overflow-y: auto; scrollbar-width: thin; }
 .track { grid-template-columns: 58px 1fr; }
 .track button { min-height: 0; height: 17px; padding: 0; font-size: 12px; text-align: left; }
 .track.idle button { opacity: 0.55; }
@@ -112,6 +113,11 @@ canvas { display: block; }
   #panorama { width: min(100vw - 40px, 120dvh); }
   .caption { grid-template-columns: auto minmax(0, 1fr); height: 40px; overflow: visible; }
   .route { text-align: right; }
+}
+
+/* A low window would leave the contacts only a few rows, so the whole timetable scrolls. */
+@media (min-width: 960px) and (min-height: 560px) and (max-height: 639px) {
+  .inspector { display: block; overflow-y: auto; scrollbar-width: thin; }
 }
 
 /* When the orbits would clear the panels anyway, the sky runs on behind them. */

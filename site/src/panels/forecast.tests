@@ -248,3 +248,44 @@ test "no satellite is named that's retiring, and no fullest that's never full" {
   settle()
   expect extremes(tab) == ["Idlest Swift"] and prospect(tab).ends_with(" and never be full.")
 }
+
+// ## Fitting
+
+const fixed_parts =
+  "canvas, .forecast, .forecast h2, .figures > div, .chart, .extremes, .controls, .axis"
+
+fn check_fit(tab: BrowserTab) {
+  expect not tab.overflows_horizontally(css("html, .forecast, .forecast header, .figures > div"))
+  expect not tab.overflows_horizontally(css(".chart, .extremes > span"))
+  panel = tab.bounding_box(css(".forecast"))
+  for other in [".title", ".controls", ".inspector", ".ground"] {
+    expect not panel.overlaps(tab.bounding_box(css(other)))
+  }
+}
+
+test "the forecast fits beside pictures of their old sizes, and nothing moves as its words change" {
+  set_time_limit(3m)
+
+  // The window's size, and then the sky's height and the panorama's width.
+  (width, height, sky, panorama) = each(
+    (960, 700, 505.0, 840.0),
+    (960, 560, 393.0, 672.0),
+    (390, 800, 390.0, 374.0),
+    (320, 568, 320.0, 304.0),
+  )
+  tab = open_tab("/")
+  tab.resize(width, height)
+  expect tab.bounding_box(css("#sky")).height == sky
+  expect tab.bounding_box(css("#panorama")).width == panorama
+
+  // Keys don't scroll the page, as a click might.
+  places = tab.bounding_boxes(css(fixed_parts))
+  for keys in ["f", "delete n", "b", "n n", "l"] {
+    for key in keys.words() { tab.press(key) }
+    for _ in 0..2 {
+      check_fit(tab)
+      expect tab.bounding_boxes(css(fixed_parts)) == places
+      wait(2s)
+    }
+  }
+}

@@ -96,11 +96,13 @@ view Timetable(node: Node) {
   <div class="axis">
     <span>"Contacts"</span><span>"now"</span><span>"in {wording.seconds(span)}"</span>
   </div>
-  <div class="tracks">
-    for link in @links { <Track link={link}/> }
+  <div class="contacts">
+    <div class="tracks">
+      for link in @links { <Track link={link}/> }
+    </div>
+    <p class="hint">"A bar is a contact, and each color on it is a tile that's booked."</p>
   </div>
   if not fleet.is_station(node) { <Memory node={node}/> }
-  <p class="hint">"A bar is a contact, and each color on it is a tile that's booked."</p>
 }
 
 view Track(link: Link) {

@@ -24,11 +24,11 @@ test "a name in the timetable selects that satellite" {
 test "reversing an orbit changes its timetable, and reversing it again changes it back" {
   tab = open_tab("/")
   tab.click("Kite")
-  before = tab.attribute(css(".track:last-child svg"), "aria-label")
+  before = tab.attribute(css(".tracks .track:last-child svg"), "aria-label")
   tab.click("Reverse its orbit")
-  expect tab.attribute(css(".track:last-child svg"), "aria-label") != before
+  expect tab.attribute(css(".tracks .track:last-child svg"), "aria-label") != before
   tab.click("Reverse its orbit")
-  expect tab.attribute(css(".track:last-child svg"), "aria-label") == before
+  expect tab.attribute(css(".tracks .track:last-child svg"), "aria-label") == before
 }
 
 test "a station retires at once, and a satellite that has tiles stays for them" {
