@@ -95,6 +95,17 @@ pub fn Outlook.accept(edit self, number: Size, forecast: Forecast) {
   if number == @number and not @is_changing { @forecast = forecast }
 }
 
+// Whether the unchanged world is a day or more behind the one that it will be compared with.
+pub fn Outlook.is_lagging(self, now: Beat) -> Bool {
+  unchanged = @unchanged else return false
+  unchanged.network.now + day_beats <= if @is_changing { now } else { @start.network.now }
+}
+
+// Takes the unchanged world as it is later on, unless another has taken its place meanwhile.
+pub fn Outlook.catch_up(edit self, from: World, later: World) {
+  if @unchanged == from { @unchanged = later }
+}
+
 // The world as it will be in a later beat, if it's left alone.
 pub fn left_until(take world: World, beat: Beat) -> World {
   require beat >= world.network.now

@@ -87,3 +87,18 @@ test "a day doesn't end during a drag, and the forecast at a day's end has no di
   outlook.pass(edit world, 1)
   expect outlook.unchanged is none and outlook.last_beat() == 1190
 }
+
+test "the unchanged world catches up during a long change, unless it's been replaced" {
+  var world = fresh(:bare)
+  var outlook = Outlook(world)
+  outlook.begin_change(world, Clock.monotonic())
+  expect not outlook.is_lagging(414) and outlook.is_lagging(415)
+  outlook.catch_up(fresh(:loom), left_until(fresh(:loom), 415))
+  expect outlook.unchanged == world
+  outlook.catch_up(world, left_until(world, 415))
+  expect outlook.unchanged == left_until(world, 415) and not outlook.is_lagging(789)
+
+  // Once the change has ended, it mustn't run past the beat that the forecast starts from.
+  outlook.end_change(left_until(world, 789), Clock.monotonic())
+  expect not outlook.is_lagging(1000)
+}

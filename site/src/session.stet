@@ -2,9 +2,9 @@
 import worker
 import ./builder { Ring }
 import ./constellations { Constellation }
-import ./day { Day }
+import ./day { Day, day_beats }
 import ./fleet { Node, Role }
-import ./orbits { Angle, Beat, moments_per_beat }
+import ./orbits { Angle, moments_per_beat }
 import ./outlook { Forecast, Outlook, left_until }
 import ./world { World, beat_seconds }
 
@@ -145,16 +145,31 @@ task work_out_forecast {
   (number, start, unchanged) = (@outlook.number, @outlook.start, @outlook.unchanged)
   eve = start.network.now
   (coming, otherwise) = await all(
-    () => await day_after(start, eve),
-    () => if unchanged is some(before) { some(await day_after(before, eve)) } else { none },
+    () => await in_worker(() => Day(start)),
+    () => if unchanged is some(before) {
+      some(await in_worker(() => Day(left_until(before, eve))))
+    } else {
+      none
+    },
   )
   @outlook.accept(number, Forecast { day: coming, unchanged: otherwise })
 }
 
-// A worker does this, so that the sky keeps moving. Its script may fail to load for a while.
-fn day_after(from: World, eve: Beat) -> Day {
+// A change can go on for minutes, and its forecast shouldn't have all of them to run through first.
+task catch_up {
+  run while @outlook.is_lagging(@world.network.now)
+
+  while @outlook.is_lagging(@world.network.now) and @outlook.unchanged is some(unchanged) {
+    from = copy unchanged
+    later = await in_worker(() => left_until(from, from.network.now + day_beats))
+    @outlook.catch_up(from, later)
+  }
+}
+
+// A worker's script may fail to load for a while.
+fn in_worker<R: Owned + Copy>(job: pure fn() -> R uses nothing) -> R {
   loop {
-    if await worker.run(() => Day(left_until(from, eve))) is some(found) { return found }
+    if await worker.run(job) is some(found) { return found }
     await sleep(2s)
   }
 }

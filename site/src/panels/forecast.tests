@@ -1,4 +1,6 @@
 import test_tabs { BrowserTab, css, open_tab, wait }
+import ../day { Day }
+import ../outlook { left_until }
 import ../probe { Probe, polar }
 
 with test_tabs
@@ -133,6 +135,27 @@ test "a whole drag is one change, however long it takes" {
   settle()
   tiles = figures(probe.tab)[0].to_int() else panic("there's no figure")
   expect tiles > 771 and differences(probe.tab)[0] == "+{tiles - 771} better"
+}
+
+test "a drag that outlasts a day is still judged against the world that was never changed" {
+  set_time_limit(8m)
+  probe = Probe()
+  for button in ["Pause", "Fast"] { probe.tab.click(button) }
+  probe.tab.set_frame_rate(4)
+  probe.drag(probe.place(26), polar(1.0, 270.0))
+  wait(500ms)
+
+  // This is 390 beats.
+  probe.tab.press("p")
+  wait(52s)
+  probe.tab.press("p")
+  expect figures(probe.tab) == no_figures
+  probe.tab.pointer_up()
+  settle()
+  for index, tiles in Day(left_until(probe.twin, 430)).bars {
+    label = probe.tab.name_of(css(".bars button:nth-child({index + 1})"))
+    expect label.ends_with(", {tiles} without the change")
+  }
 }
 
 test "a forecast that's overtaken never shows" {
