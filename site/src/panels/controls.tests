@@ -99,7 +99,7 @@ test "the keys launch a satellite, move it and retire it" {
 test "the help opens and closes" {
   tab = test_tabs.open_tab("/")
   tab.click("How it works")
-  expect tab.is_visible("Reverse its orbit")
+  expect tab.is_visible("Reverse its orbit") and tab.has_text(css(".help"), "The forecast says")
   tab.click("Close")
   expect not tab.is_visible("Reverse its orbit")
 }

@@ -24,6 +24,17 @@ pub view Help() {
       "The ring follows one tile, and the dots are the route that's booked for it. Tap any tile in "
       "the panorama to see the way that it came."
     </p>
+    <p>
+      "The forecast says just what the coming day of 150 s will bring if you leave the sky alone: "
+      "the tiles that will land, their average trip, and the shots that cameras in the dusk will "
+      "miss for lack of room. Point at a bar or tap it for its landings. The fullest satellite has "
+      "a full memory for longest, and the idlest hands on the fewest tiles."
+    </p>
+    <p>
+      "After a change, the figures are compared with the same day without it, whose bars are the "
+      "faint ones. A whole drag is one change, and so are changes less than two seconds apart. "
+      "When the day ends, the next is forecast."
+    </p>
     <shortcuts.Sheet commands={commands.all}/>
     <footer><button on.click={commands.show_help(false)}>"Close"</button></footer>
   </dialog.Dialog>
