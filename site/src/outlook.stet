@@ -2,13 +2,19 @@
 // number, and one that's overtaken is thrown away when it comes.
 import ./day { Day, day_beats }
 import ./orbits { Beat, moments_per_beat }
-import ./world { World }
+import ./world { World, only_retires }
 
 // A change that begins less than this long after the last one ended is part of it.
 const pause_between_changes = 2s
 
 // After a change, `unchanged` is what the same beats would have brought without it.
 pub data Forecast { day: Day, unchanged: Day? }
+
+fn Forecast.starts_from(self, world: World) -> Bool {
+  @day.sky == world.network.sky
+    and @day.eve == world.network.now
+    and (@unchanged?.eve else @day.eve) == @day.eve
+}
 
 // `start` is the world that the forecast is made from. `unchanged` is the world as it was before
 // the last change, if that's what called for the forecast.
@@ -21,6 +27,7 @@ pub type Outlook {
   change_ended: MonotonicTime? = none,
 }
   claim if @is_changing { @forecast is none and @unchanged is not none }
+  claim if @forecast is some(shown) { shown.starts_from(@start) }
   claim if @change_ended is not none { @unchanged is not none }
   // Whatever makes another forecast due takes the last one off show, and gives out a new number.
   claim every method {
@@ -36,6 +43,16 @@ pub fn Outlook.new(world: World) -> Outlook { Outlook { start: world } }
 // The beat whose start ends the forecast's day.
 pub fn Outlook.last_beat(self) -> Int { @start.network.now + day_beats }
 
+// Unless a change is under way, the world is still in the forecast's day, and has the forecast's
+// sky but for satellites that have retired.
+pub spec fn Outlook.is_current(self, world: World) -> Bool {
+  @is_changing
+    or (only_retires(@start.network.sky, world.network.sky)
+      and moment_of(world) < @last_beat() * moments_per_beat)
+}
+
+spec fn moment_of(world: World) -> Int { world.network.now * moments_per_beat + world.part }
+
 // Calls for a forecast that has no differences, on starting again or at a day's end.
 pub fn Outlook.renew(edit self, world: World) {
   claim identical(@start, world) and @unchanged is none and @forecast is none and not @is_changing
@@ -46,6 +63,12 @@ pub fn Outlook.renew(edit self, world: World) {
 // Moves the world on. The next forecast is called for just as a day ends, wherever in these moments
 // that falls, unless a change is under way.
 pub fn Outlook.pass(edit self, edit world: World, moments: Size) {
+  spec ends_day =
+    not old @is_changing and moment_of(old world) + moments >= old @last_beat() * moments_per_beat
+  claim if ends_day { @forecast is none and @unchanged is none } else { identical(self, old self) }
+  claim if (old self).is_current(old world) { @is_current(world) }
+  claim moment_of(world) == moment_of(old world) + moments
+
   until = world.moment() + moments
   while not @is_changing and @last_beat() * moments_per_beat <= until {
     world.pass(@last_beat() * moments_per_beat - world.moment())
@@ -86,6 +109,7 @@ pub fn Outlook.end_change(edit self, world: World, time: MonotonicTime) {
 
 // Puts a forecast on show, unless another has been called for since it was.
 pub fn Outlook.accept(edit self, number: Size, forecast: Forecast) {
+  require number != @number or forecast.starts_from(@start)
   claim if number == old @number and not @is_changing {
     identical(self, Outlook { ..old self, forecast })
   } else {

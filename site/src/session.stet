@@ -6,6 +6,7 @@ import ./day { Day, day_beats }
 import ./fleet { Node, Role }
 import ./orbits { Angle, moments_per_beat }
 import ./outlook { Forecast, Outlook, left_until }
+import ./sky { Sky }
 import ./world { World, beat_seconds }
 
 // A world has run for this long before it's seen, so that the first picture is a busy one.
@@ -135,6 +136,21 @@ pub fn retire_selected() {
 // ## The forecast
 
 pub live forecast = @outlook.forecast
+
+// No figure on show belongs to an earlier sky, or to a day that's over.
+tested claim if @forecast is some(shown) {
+  not @world.is_held
+    and shown.day.eve <= @world.network.now < shown.day.eve + day_beats
+    and is_same_but_for_retired(shown.day.sky, @world.network.sky)
+}
+
+fn is_same_but_for_retired(take before: Sky, after: Sky) -> Bool {
+  for node in 0..fleet.node_count {
+    if before.is_retiring(node) and not after.has(node) { before.remove(node) }
+  }
+
+  before == after
+}
 
 task work_out_forecast {
   run while not @outlook.is_changing

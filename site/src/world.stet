@@ -93,7 +93,7 @@ spec fn has_all_of(sky: Sky, other: Sky) -> Bool {
 }
 
 // Each node is as it was, or else was retiring and has gone.
-spec fn only_retires(before: Sky, after: Sky) -> Bool {
+pub spec fn only_retires(before: Sky, after: Sky) -> Bool {
   every node: Node {
     after.body(node) == before.body(node) or (before.is_retiring(node) and not after.has(node))
   }
