@@ -96,10 +96,10 @@ canvas { display: block; }
 .route .current { text-shadow: 0 0 8px currentColor; text-decoration: underline; text-underline-offset: 4px; }
 .outcome { display: inline-block; color: #c4ebff; font-variant-numeric: tabular-nums; }
 
-.help { width: min(38rem, 100vw - 24px); }
+.help { width: min(52rem, 100vw - 24px); }
 .help h2 { outline: none; }
 .help p { color: inherit; }
-.help .shortcuts { display: block; columns: 2 15rem; font-size: 13px; }
+.help .shortcuts { display: block; columns: 3 15rem; font-size: 13px; }
 
 /* In a wider window, the panels go on the two sides of the sky. */
 @media (min-width: 960px) and (min-height: 560px) {
