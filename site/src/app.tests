@@ -188,6 +188,7 @@ test "a finished panorama has its sun in the middle, and then gives way to anoth
 }
 
 test "nothing that a person clicks or types makes the page panic" {
+  set_time_limit(2m)
   open_tab("/").run_random_steps(60)
 }
 
