@@ -1,0 +1,135 @@
+import ./builder
+import ./day { fresh }
+import ./orbits { degree, moments_per_beat }
+
+const swift = 8
+const tern = 9
+const ibis = 17
+const harbor = 26
+
+// A world and its history, which hears of each change as it does on the page.
+data Bench { world: World, history: History = History() }
+
+fn loom() -> Bench { Bench { world: fresh(:loom) } }
+
+fn Bench.sky(self) -> Sky { @world.network.sky }
+
+fn Bench.change(edit self, step: fn(edit World), is_sequel: Bool = false) {
+  @history.begin_change(@sky(), is_sequel)
+  step(edit @world)
+  @history.end_change(@sky())
+}
+
+fn Bench.retire(edit self, node: Node, is_sequel: Bool = false) {
+  @change((edit it) => builder.retire(edit it, node), is_sequel: is_sequel)
+}
+
+fn Bench.swing(edit self, node: Node, degrees: Int, is_sequel: Bool = false) {
+  @change((edit it) => builder.nudge(edit it, node, 0, degrees * degree), is_sequel: is_sequel)
+}
+
+fn Bench.launch(edit self, is_sequel: Bool = false) -> Node {
+  node = @sky().spare(:relay) else panic("there's no relay to spare")
+  @change((edit it) => builder.put(edit it, node, 12_200, 270 * degree), is_sequel: is_sequel)
+  @history.note_added(node)
+  node
+}
+
+fn Bench.undo(edit self) { @history.undo(edit @world) }
+
+fn Bench.play(edit self, beats: Size) { @world.pass(beats * moments_per_beat) }
+
+fn Bench.tiles_aboard(self, node: Node) -> List<Size> {
+  @world.network.tiles.filter(tile => tile.holder(@world.network.now) == node).map(tile => tile.id)
+}
+
+fn Bench.play_until_loaded(edit self, node: Node) {
+  while @tiles_aboard(node).is_empty() { @play(1) }
+}
+
+test "changes are taken back newest first, and a sequel goes with the change before it" {
+  var bench = loom()
+  for press in 0..6 { bench.swing(harbor, 5, is_sequel: press > 0) }
+  moved = bench.sky()
+  bench.change((edit it) => builder.reverse_ring(edit it, swift))
+  bench.play(60)
+  bench.undo()
+  expect bench.sky() == moved
+  bench.undo()
+  expect bench.sky() == loom().sky() and bench.history.is_empty() and bench.world.network.now == 100
+}
+
+test "a launch that's undone hands on its tiles before it goes" {
+  var bench = loom()
+  expect bench.launch() == ibis
+  bench.play_until_loaded(ibis)
+  aboard = bench.tiles_aboard(ibis)
+  bench.undo()
+  expect bench.sky().is_retiring(ibis) and bench.tiles_aboard(ibis) == aboard
+  bench.play(40)
+  expect bench.sky() == loom().sky()
+  expect aboard.all(tile => bench.world.album.journey(tile)?.landed is not none)
+}
+
+test "what was retired comes back with its own change, and not with a later one" {
+  var bench = loom()
+  bench.retire(tern)
+  retiring = bench.sky()
+  bench.swing(tern, 5)
+  has_left = each(false, true)
+  if has_left { bench.play(60) }
+  bench.undo()
+  expect if has_left { not bench.sky().has(tern) } else { bench.sky() == retiring }
+  bench.undo()
+  expect bench.sky() == loom().sky()
+}
+
+test "a satellite that's given a retired one's name isn't taken for it" {
+  var bench = loom()
+  bench.retire(tern)
+  bench.swing(harbor, 5)
+  bench.play(60)
+  is_sequel = each(false, true)
+  expect bench.launch(is_sequel: is_sequel) == tern
+  bench.play_until_loaded(tern)
+  (orbit, aboard) = (bench.sky().orbit(tern), bench.tiles_aboard(tern))
+  if not is_sequel { bench.undo() }
+  bench.undo()
+  expect bench.sky().is_retiring(tern) and bench.sky().orbit(tern) == orbit
+
+  // The first Tern has to come back, so it takes the newcomer's place.
+  bench.undo()
+  expect bench.sky() == loom().sky() and bench.tiles_aboard(tern) == aboard
+}
+
+test "a change that left the sky as it was is passed over, unless a sequel adds to it" {
+  var bench = loom()
+  bench.swing(swift, 5)
+  moved = bench.sky()
+  bench.swing(harbor, 5)
+  bench.swing(harbor, -5, is_sequel: true)
+  if each(false, true) {
+    bench.retire(harbor, is_sequel: true)
+    bench.undo()
+    expect bench.sky() == moved
+  }
+
+  bench.undo()
+  expect bench.sky() == loom().sky() and bench.history.is_empty()
+}
+
+test "a retired satellite's leaving gives an idle drag nothing to take back" {
+  var bench = loom()
+  bench.retire(tern)
+  bench.change((edit it) => it.pass(20 * moments_per_beat))
+  expect not bench.sky().has(tern)
+  bench.undo()
+  expect bench.sky() == loom().sky() and bench.history.is_empty()
+}
+
+test "a launch that's retired in the same change is passed over, even if it has tiles" {
+  var bench = loom()
+  bench.play_until_loaded(bench.launch())
+  bench.retire(ibis, is_sequel: true)
+  expect bench.sky().is_retiring(ibis) and bench.history.is_empty()
+}
