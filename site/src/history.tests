@@ -1,6 +1,7 @@
 import ./builder
 import ./day { fresh }
-import ./orbits { degree, moments_per_beat }
+import ./fleet { Role }
+import ./orbits { Angle, OrbitRadius, degree, moments_per_beat }
 
 const swift = 8
 const tern = 9
@@ -132,4 +133,98 @@ test "a launch that's retired in the same change is passed over, even if it has 
   bench.play_until_loaded(bench.launch())
   bench.retire(ibis, is_sequel: true)
   expect bench.sky().is_retiring(ibis) and bench.history.is_empty()
+}
+
+// ## Any changes at all
+
+// A satellite or a station is chosen by its place among those that are there.
+type Act = add(Role, OrbitRadius, Angle) | drag(u8, OrbitRadius, Angle) | reverse(u8) | retire(u8)
+type Step = act(Act) | sequel(Act) | wait(u8) | undo
+
+// The model tells apart the bearers of one name, by giving each a serial number.
+data Census { sky: Sky, serials: [Int; node_count] = [0; node_count] }
+
+fn Census.serves(self, node: Node) -> Bool { @sky.has(node) and not @sky.is_retiring(node) }
+
+fn Census.has_same(self, other: Census, node: Node) -> Bool {
+  @sky.has(node) and other.sky.has(node) and @serials[node] == other.serials[node]
+}
+
+fn has_changed(before: Census, after: Census) -> Bool {
+  List<Node>.filled_by(node_count, node => node).any(node => {
+    is_kept = before.has_same(after, node) or after.serves(node)
+    before.serves(node) != after.serves(node)
+      or (is_kept and before.sky.orbit(node) != after.sky.orbit(node))
+  })
+}
+
+fn perform(edit bench: Bench, edit census: Census, act: Act, is_sequel: Bool) {
+  nodes = bench.sky().placed().map(((node, _)) => node)
+  var added: Node? = none
+  bench.change(is_sequel: is_sequel, (edit it) => match act {
+    :add(role, radius, angle) => added = builder.add(edit it, role, radius, angle)
+    _ if nodes.is_empty() => {}
+    :drag(place, radius, angle) => builder.put(edit it, nodes[place % nodes.size], radius, angle)
+    :reverse(place) => builder.reverse_ring(edit it, nodes[place % nodes.size])
+    :retire(place) => builder.retire(edit it, nodes[place % nodes.size])
+  })
+
+  census.sky = bench.sky()
+  if added is some(node) {
+    bench.history.note_added(node)
+    census.serials[node] += 1
+  }
+}
+
+fn check_undo(edit bench: Bench, edit census: Census, before: Census) {
+  world = copy bench.world
+  bench.undo()
+  for node in 0..node_count {
+    if before.serves(node) {
+      expect bench.sky().orbit(node) == before.sky.orbit(node) and not bench.sky().is_retiring(node)
+      census.serials[node] = before.serials[node]
+    } else if bench.tiles_aboard(node).is_empty() {
+      expect not bench.sky().has(node)
+    } else {
+      owner = if before.has_same(census, node) { before } else { census }
+      expect bench.sky().orbit(node) == owner.sky.orbit(node) and bench.sky().is_retiring(node)
+    }
+  }
+
+  census.sky = bench.sky()
+  expect bench.world.moment() == world.moment() and bench.world.album == world.album
+}
+
+test "undoing agrees with a model that lists every change and knows each satellite" (
+  steps: [Step; 24],
+) {
+  set_time_limit(2m)
+  var bench = Bench { world: fresh(:ferries) }
+  var census = Census { sky: bench.sky() }, can_join = false
+
+  // Each change has the census from before it, and the one from after it.
+  var changes = List<(Census, Census)>()
+  for step in steps[..] + List.filled(steps.size, Step.undo) {
+    match step {
+      :act(act) | :sequel(act) => {
+        is_sequel = can_join and step is :sequel(_)
+        before = if is_sequel { changes.remove(changes.size - 1).0 } else { copy census }
+        perform(edit bench, edit census, act, is_sequel)
+        changes.push((before, census))
+        can_join = true
+      }
+      :wait(time) => {
+        bench.world.pass(Int(time) * 100)
+        census.sky = bench.sky()
+      }
+      :undo => {
+        last = changes.find_last_where(((before, after)) => has_changed(before, after))
+        expect bench.history.is_empty() == (last is none)
+        index = last else continue
+        check_undo(edit bench, edit census, changes[index].0)
+        changes.truncate(index)
+        can_join = false
+      }
+    }
+  }
 }
