@@ -50,6 +50,8 @@ canvas { display: block; }
 .controls { display: grid; gap: 6px; align-content: end; }
 .hint { margin: 6px 0 0; font-size: 13px; color: var(--faint); }
 .hint b { color: #fff; }
+.building { display: flex; gap: 12px; }
+.undo { padding-inline: 10px; font-size: 13px; }
 .playback { display: flex; gap: 6px; margin-top: 12px; }
 .segmented { display: flex; flex: 1; background: #0a0b1a99; }
 .segmented button { flex: 1; padding-inline: 6px; font-size: 13px; }

@@ -17,6 +17,7 @@ pub type Order =
   | retire
   | launch
   | build
+  | undo
   | next_tile
   | previous_tile
   | help
@@ -33,6 +34,7 @@ pub const all: List<Command<Order>> = [
   Command { id: :retire, label: "Retire it", keys: "delete" },
   Command { id: :launch, label: "Launch a satellite", keys: "l" },
   Command { id: :build, label: "Build a station", keys: "b" },
+  Command { id: :undo, label: "Undo a change", keys: "mod+z" },
   Command { id: :next_tile, label: "Follow the next tile", keys: "t" },
   Command { id: :previous_tile, label: "Follow the previous tile", keys: "shift+t" },
   Command { id: :help, label: "Show how it works", keys: "?" },
@@ -64,6 +66,8 @@ pub fn hear(event: KeyEvent) {
     :retire => session.retire_selected()
     :launch => hand.add(hand.launching, launch_radius, 0)
     :build => hand.add(:station, orbits.planet_radius, 0)
+    // There's no redo, so a key that's held a little too long mustn't take everything back.
+    :undo => if not event.repeat { hand.undo() }
     :next_tile => following.step(1)
     :previous_tile => following.step(-1)
     :help => @shows_help = true

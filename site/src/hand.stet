@@ -28,6 +28,14 @@ pub live cursor: Literal = match @target {
   :nothing => "default"
 }
 
+// The world is only held from a drag's first frame, and only while what's dragged is in the sky. An
+// undo could bring that back under the pointer, so it waits for the whole drag.
+pub live can_undo = session.can_undo and not (@is_dragging and @target is :node(_) | :ring(_))
+
+pub fn undo() {
+  if @can_undo { session.undo() }
+}
+
 pub fn choose(role: Role) { @launching = role }
 
 fn follow(event: PointerEvent) {

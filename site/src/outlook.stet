@@ -17,7 +17,7 @@ fn Forecast.starts_from(self, world: World) -> Bool {
 }
 
 // `start` is the world that the forecast is made from. `unchanged` is the world as it was before
-// the last change, if that's what called for the forecast.
+// the last change or undo, if that's what called for the forecast.
 pub type Outlook {
   pub readonly number: Size = 0,
   pub readonly start: World,
@@ -78,6 +78,11 @@ pub fn Outlook.pass(edit self, edit world: World, moments: Size) {
   world.pass(until - world.moment())
 }
 
+// Whether a change that begins at this time is part of the last one.
+pub fn Outlook.is_sequel(self, time: MonotonicTime) -> Bool {
+  @change_ended is some(ended) and time - ended < pause_between_changes
+}
+
 // `world` is as the change found it.
 pub fn Outlook.begin_change(edit self, world: World, time: MonotonicTime) {
   require not @is_changing
@@ -88,8 +93,7 @@ pub fn Outlook.begin_change(edit self, world: World, time: MonotonicTime) {
     identical(@unchanged, some(world))
   }
 
-  is_sequel = @change_ended is some(ended) and time - ended < pause_between_changes
-  if not is_sequel { @unchanged = world }
+  if not @is_sequel(time) { @unchanged = world }
   @number += 1
   @forecast = none
   @is_changing = true
@@ -105,6 +109,15 @@ pub fn Outlook.end_change(edit self, world: World, time: MonotonicTime) {
   @start = world
   @is_changing = false
   @change_ended = time
+}
+
+// An undo is judged by itself, and the next change is no sequel, however soon it comes.
+pub fn Outlook.note_undo(edit self, before: World, after: World) {
+  require not @is_changing
+  claim identical(@start, after) and identical(@unchanged, some(before)) and @forecast is none
+  claim every time: MonotonicTime { not @is_sequel(time) }
+
+  self = Outlook { number: @number + 1, start: after, unchanged: before }
 }
 
 // Puts a forecast on show, unless another has been called for since it was.

@@ -1,9 +1,10 @@
-// The world that's on the page, and its forecast.
+// The world that's on the page, its forecast, and the changes that can be undone.
 import worker
 import ./builder { Ring }
 import ./constellations { Constellation }
 import ./day { Day, day_beats }
 import ./fleet { Node, Role }
+import ./history { History }
 import ./orbits { Angle, moments_per_beat }
 import ./outlook { Forecast, Outlook, left_until }
 import ./sky { Sky }
@@ -21,6 +22,7 @@ pub table Pace | label: Str | factor: F64 {
 pub var constellation = Constellation.loom
 pub var world = started(:loom)
 var outlook = Outlook(@world)
+var history = History()
 pub var pace = Pace.steady
 pub var is_paused = false
 var chosen: Node? = fleet.with_role(:station).first()
@@ -45,6 +47,7 @@ pub fn restart(constellation: Constellation) {
   @constellation = constellation
   @world = started(constellation)
   @outlook.renew(@world)
+  @history = History()
   @chosen = @world.network.sky.placed().last()?.0
 }
 
@@ -78,13 +81,23 @@ pub fn select_next() {
   @chosen = nodes.first_where(node => node > current) else nodes.first()
 }
 
-// Every change to the sky goes through here, so that the forecast hears of it.
+// Every change to the sky goes through here, so that the forecast and the history hear of it.
 fn change(step: fn(edit World)) {
   if @world.is_held { return step(edit @world) }
   (before, began) = (copy @world, Clock.monotonic())
   step(edit @world)
   if @world.network.sky == before.network.sky { return }
-  @outlook.begin_change(before, began)
+  begin_change(before, began)
+  end_change()
+}
+
+fn begin_change(before: World, time: MonotonicTime) {
+  @history.begin_change(before.network.sky, @outlook.is_sequel(time))
+  @outlook.begin_change(before, time)
+}
+
+fn end_change() {
+  @history.end_change(@world.network.sky)
   @outlook.end_change(@world, Clock.monotonic())
 }
 
@@ -92,7 +105,9 @@ fn change(step: fn(edit World)) {
 pub fn add(role: Role, radius: Int, angle: Angle) -> Bool {
   var added: Node? = none
   change((edit it) => added = builder.add(edit it, role, radius, angle))
-  @chosen = added else return false
+  node = added else return false
+  @history.note_added(node)
+  @chosen = node
   true
 }
 
@@ -101,11 +116,11 @@ pub fn add(role: Role, radius: Int, angle: Angle) -> Bool {
 pub fn set_held(is_held: Bool) {
   if is_held == @world.is_held { return }
   if is_held {
-    @outlook.begin_change(@world, Clock.monotonic())
+    begin_change(@world, Clock.monotonic())
     @world.hold()
   } else {
     @world.let_go()
-    @outlook.end_change(@world, Clock.monotonic())
+    end_change()
   }
 }
 
@@ -131,6 +146,15 @@ pub fn reverse_selected() {
 
 pub fn retire_selected() {
   if @selected is some(node) { change((edit it) => builder.retire(edit it, node)) }
+}
+
+pub live can_undo = not @history.is_empty() and not @world.is_held
+
+pub fn undo() {
+  if not @can_undo { return }
+  before = copy @world
+  @history.undo(edit @world)
+  @outlook.note_undo(before, @world)
 }
 
 // ## The forecast

@@ -38,9 +38,15 @@ pub view Controls() {
       <b>"Tap"</b>
       " the planet to build a station, or the sky to launch:"
     </p>
-    <div class="segmented" role="group" aria-label="What a tap launches">
-      <Launcher role={:relay} label="A relay"/>
-      <Launcher role={:camera} label="A camera"/>
+    <div class="building">
+      <div class="segmented" role="group" aria-label="What a tap launches">
+        <Launcher role={:relay} label="A relay"/>
+        <Launcher role={:camera} label="A camera"/>
+      </div>
+      <button class="undo" disabled={not hand.can_undo} on.click={hand.undo()}>
+        <Icon name={icons.undo_2}/>
+        "Undo"
+      </button>
     </div>
     <p class="hint">"Start again from"</p>
     <div class="segmented" role="group" aria-label="Start again from">

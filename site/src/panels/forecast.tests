@@ -7,9 +7,9 @@ with test_tabs
 
 const no_figures: List<Text> = ["", "", ""]
 
-fn figures(tab: BrowserTab) -> List<Text> { tab.texts(css(".figure")) }
+pub fn figures(tab: BrowserTab) -> List<Text> { tab.texts(css(".figure")) }
 
-fn differences(tab: BrowserTab) -> List<Text> { tab.texts(css(".difference")) }
+pub fn differences(tab: BrowserTab) -> List<Text> { tab.texts(css(".difference")) }
 
 fn notice(tab: BrowserTab) -> Text { tab.texts(css(".forecast [role=status]")).join("") }
 
@@ -21,10 +21,10 @@ fn prospect(tab: BrowserTab) -> Text {
 }
 
 // Long enough for a forecast to be worked out, on a test's clock.
-fn settle() { wait(200ms) }
+pub fn settle() { wait(200ms) }
 
 // Without a GPU the world stands at the start of beat 40, as if it were paused.
-fn fresh_loom() -> BrowserTab {
+pub fn fresh_loom() -> BrowserTab {
   tab = open_tab("/")
   settle()
   tab
