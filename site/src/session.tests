@@ -1,6 +1,8 @@
 // Undoing, as it's done on the page.
-import test_tabs { BrowserTab, css, wait }
+import test_tabs { BrowserTab, becomes_true, css, wait }
+import ./builder
 import ./panels/forecast { differences, figures, fresh_loom, settle }
+import ./probe { Probe, polar }
 
 with test_tabs
 
@@ -105,4 +107,165 @@ test "a key that's held down undoes only once" {
   tab.key_repeat("z")
   for key in ["z", "ctrl"] { tab.key_up(key) }
   expect has(tab, "Ibis") and not has(tab, "Meadow")
+}
+
+// ## In a sky that moves
+
+const swift = 8
+const harbor = 26
+
+fn paused_loom() -> Probe {
+  probe = Probe()
+  probe.tab.click("Pause")
+  probe
+}
+
+// Plays from beat 40 at the fast pace, and pauses.
+fn play_to_beat_100(edit probe: Probe) {
+  probe.speed_up()
+  probe.tab.click("Play")
+  probe.skip(80)
+  probe.tab.click("Pause")
+}
+
+fn landed(tab: BrowserTab) -> Text { tab.texts(css(".tally dd"))[2] }
+
+fn heading(tab: BrowserTab) -> Text { tab.texts(css(".inspector hgroup > *")).join(": ") }
+
+test "what landed at a station stays landed when the station is taken away" {
+  set_time_limit(3m)
+  var probe = paused_loom()
+  probe.tab.press("b")
+  _ = builder.add(edit probe.twin, :station, 6000, 0)
+  play_to_beat_100(edit probe)
+  expect landed(probe.tab) == "206"
+  probe.tab.click("Undo")
+  expect reading(probe.tab) == "772 (−112), 3.7 s (+1.4), 172 (+111)"
+  expect not has(probe.tab, "Meadow") and landed(probe.tab) == "206"
+  expect probe.tab.texts(css(".progress .number")) == ["206 of 384 tiles"]
+  expect probe.tab.is_visible("Play") and probe.tab.attribute("Fast", "aria-pressed") == "true"
+
+  // A tile that has only just landed is still growing.
+  probe.draw()
+  at_meadow = probe.twin.album.journeys.filter(
+    journey => journey.hops.last()?.to == harbor + 1 and (journey.landed else 100) < 98
+  )
+  expect at_meadow.size > 20
+  for journey in at_meadow {
+    color = probe.ground_color(F64(journey.cell.column) + 0.25, F64(journey.cell.row) + 0.25)
+    expect color.r + color.g + color.b > 90
+  }
+}
+
+test "a satellite that has left comes back where it would have been" {
+  set_time_limit(3m)
+  var probe = paused_loom()
+  for button in ["Tern", "Retire"] { probe.tab.click(button) }
+  play_to_beat_100(edit probe)
+  spot = probe.place(swift).rotate(polar(1.0, 90.0))
+  probe.draw()
+  expect not probe.has_relay(spot) and landed(probe.tab) == "162"
+  probe.tab.click("Undo")
+  expect reading(probe.tab) == "770 (+77), 3.8 s (−0.3), 173 (−77)" and landed(probe.tab) == "162"
+  probe.draw()
+  expect probe.has_relay(spot) and heading(probe.tab).starts_with("Tern: Relay, 1,700 km up")
+}
+
+test "what was moved or reversed is where it would be had it never been touched" {
+  set_time_limit(5m)
+  var probe = paused_loom()
+  for _ in 0..6 {
+    probe.tab.press("right")
+    wait(160ms)
+  }
+
+  wait(3s)
+  for button in ["Swift", "Reverse its orbit"] { probe.tab.click(button) }
+  play_to_beat_100(edit probe)
+  probe.tab.click("Undo")
+  expect reading(probe.tab) == "797 (+7), 3.7 s (+0.3), 155 (−10)"
+  probe.draw()
+  for node in swift..swift + 4 { expect probe.has_relay(probe.place(node)) }
+  expect probe.has_station(probe.place(harbor).rotate(polar(1.0, 30.0)))
+
+  probe.tab.click("Undo")
+  expect reading(probe.tab) == "772 (−25), 3.7 s (same), 174 (+19)"
+  probe.draw()
+  expect probe.has_station(probe.place(harbor)) and probe.tab.is_disabled("Undo")
+}
+
+// When the selected satellite next meets each camera, which depends on where it is.
+fn camera_contacts(tab: BrowserTab) -> List<Text> {
+  List.filled_by(6, row => {
+    Text(tab.name_of(css(".tracks .track:nth-child({row + 1}) svg")).cut(',').0)
+  })
+}
+
+test "a satellite that's given a retired one's name isn't put on that one's orbit" {
+  set_time_limit(3m)
+  probe = paused_loom()
+  for button in ["Tern", "Retire"] { probe.tab.click(button) }
+  wait(3s)
+  for button in ["Swift", "Reverse its orbit", "Fast", "Play"] { probe.tab.click(button) }
+  expect becomes_true(10s, () => not probe.tab.texts(css(".track button")).has("Tern"))
+  wait(2s)
+  probe.tab.press("l")
+  while probe.tab.texts(css(".memory b")) == ["0 of 4"] { wait(100ms) }
+  wait(100ms)
+  probe.tab.press("p")
+  contacts = camera_contacts(probe.tab)
+  for _ in 0..2 {
+    probe.tab.click("Undo")
+    expect heading(probe.tab) == "Tern: Leaves once its tiles are handed on"
+    expect camera_contacts(probe.tab) == contacts
+  }
+
+  probe.tab.click("Undo")
+  expect heading(probe.tab).starts_with("Tern: Relay, 1,700 km up")
+}
+
+// ## Dragging
+
+fn cameras_heights(tab: BrowserTab) -> Set<Text> {
+  Set.of(["Iris", "Vesper", "Halo", "Ember", "Aurora", "Prism"].map(name => {
+    tab.click(css(".track button", text: name))
+    heading(tab).split_text(", ").list()[1]
+  }))
+}
+
+test "two orbits that a drag made one are parted, but not before it's let go" {
+  set_time_limit(3m)
+  probe = paused_loom()
+
+  // An earlier change gives the key something that it could wrongly take back.
+  has_earlier = each(false, true)
+  if has_earlier { probe.tab.press("b") }
+  wait(3s)
+  probe.drag(polar(2.3, 0.0), polar(7700.5 / 6000.0, 0.0))
+  for _ in 0..2 {
+    expect probe.tab.is_disabled("Undo")
+    probe.tab.press("ctrl+z")
+    wait(100ms)
+  }
+
+  probe.tab.pointer_up()
+  expect cameras_heights(probe.tab) == Set.of(["1,700 km up"])
+  probe.tab.press("ctrl+z")
+  expect cameras_heights(probe.tab) == Set.of(["7,800 km up"])
+  expect has(probe.tab, "Meadow") == has_earlier and probe.tab.is_disabled("Undo") != has_earlier
+}
+
+test "what's retired in the middle of a drag can't be brought back under the pointer" {
+  set_time_limit(2m)
+  probe = paused_loom()
+  probe.drag(probe.place(harbor), polar(1.0, 270.0))
+  for key in ["delete", "ctrl+z"] {
+    wait(200ms)
+    probe.tab.press(key)
+  }
+
+  expect not has(probe.tab, "Harbor") and probe.tab.is_disabled("Undo")
+  probe.tab.pointer_up()
+  probe.tab.press("ctrl+z")
+  expect reading(probe.tab) == "771 (+771), 3.8 s, 179 (−730)"
 }
