@@ -1,5 +1,5 @@
 // Undoing, as it's done on the page.
-import test_tabs { BrowserTab, becomes_true, css, wait }
+import test_tabs { BrowserTab, becomes_true, css, open_tab, wait }
 import ./builder
 import ./panels/forecast { differences, figures, fresh_loom, settle }
 import ./probe { Probe, polar }
@@ -268,4 +268,31 @@ test "what's retired in the middle of a drag can't be brought back under the poi
   probe.tab.pointer_up()
   probe.tab.press("ctrl+z")
   expect reading(probe.tab) == "771 (+771), 3.8 s, 179 (−730)"
+}
+
+// ## Fitting
+
+// The forecast's tests measure the sky and the panorama in these windows.
+test "the button fits among the controls, and the keys go on working once it's disabled" {
+  set_time_limit(3m)
+  (width, height) = each((960, 700), (960, 560), (390, 800), (320, 568))
+  tab = open_tab("/")
+  tab.resize(width, height)
+  (button, panel) = (tab.bounding_box("Undo"), tab.bounding_box(css(".controls")))
+  expect button.x + button.width <= panel.x + panel.width and button.height >= 32.0
+  expect not button.overlaps(tab.bounding_box("A camera"))
+  expect not tab.overflows_horizontally(css("html, .building, .building button"))
+
+  tab.press("l")
+  expect tab.bounding_box("Undo") == button
+  tab.click("Undo")
+  expect tab.is_disabled("Undo")
+  tab.press("b")
+  expect not tab.is_disabled("Undo")
+}
+
+test "the key is listed under How it works" {
+  tab = open_tab("/")
+  tab.click("How it works")
+  expect tab.is_visible("Undo a change") and tab.texts(css(".help kbd")).has("Z")
 }
