@@ -80,6 +80,8 @@ pub fn Outlook.pass(edit self, edit world: World, moments: Size) {
 
 // Whether a change that begins at this time is part of the last one.
 pub fn Outlook.is_sequel(self, time: MonotonicTime) -> Bool {
+  claim result == (@change_ended is some(ended) and time - ended < 2s)
+
   @change_ended is some(ended) and time - ended < pause_between_changes
 }
 
