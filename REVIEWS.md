@@ -51,3 +51,66 @@ Two bugs were found, both in the layout. None was found in booking, the forecast
   the help during a drag, keys behind the help, a double tap, Caps Lock, Ctrl+Shift+Z and Command+Z.
 - The whole fleet, bunched at three heights. Its forecast took 0.9 to 1.2 seconds.
 - Not tried: a real GPU, phone or Mac, or any other browser.
+
+## 2027-01-09, a second look, at c633134
+
+Two more bugs were found, one in the picture and one in the layout. None was found in booking, the
+forecast or undoing. The code hasn't changed since the review above, so its two bugs still stand.
+
+### Bugs
+
+1. **After a satellite is moved or reversed, its tiles are shown coming by a way they never came.**
+   - Input: pause, start again from Bare, and press T to follow tile 1. Press N, which selects Iris,
+     and then R.
+   - Right: the solid line stays where it was, from the left edge of the dusk, over the top, to
+     Iris. That's the way the tile came, which README.md and "How it works" say that it shows, and
+     reversing an orbit doesn't change the past.
+   - Seen: the solid line jumps to the other half of the orbit. It now starts at the bottom, at
+     dawn, where no camera can take a tile, and never touches the dusk. Play until the tile has
+     landed, and it still starts there. Dragging Iris to 7,000 km up, at the lower left, also
+     redraws the whole wait, on that orbit and far from the dusk. The caption's words are right.
+2. **On a phone, tapping Retire can put "Start again from" under the finger, and a second tap then
+   loses the sky.**
+   - Input: a touch screen of 390 by 844. Pause, start again from Loom, and tap the sky to launch a
+     relay. Scroll until its Retire button is about 690 pixels down the screen. Tap that, and tap
+     the same spot again half a second later, as one would who can't see whether the first worked.
+   - Right: the relay is retired, and nothing else is lost. The person only aimed at Retire.
+   - Seen: the first tap makes the page jump by about 140 pixels, and the second lands on "Bare".
+     The sky and its history are gone, and Undo is disabled. A mouse does the same at 800 by 844.
+     It takes bad luck: of 14 scroll positions, two put "Bare" there, and two put Undo. A quick
+     double tap, within 0.3 seconds, does no harm.
+
+### For the owner to decide
+
+- **Should an orbit be easier to catch with a finger?** At 360 by 740, a drag that starts 3 pixels
+  from an orbit takes it. One that starts 4 pixels away does nothing.
+- **Should Space start again?** Click "Loom", build with the keys, and press Space, as if to pause.
+  The button still has the focus, so the sky is discarded. Asking first, as the review above
+  suggests, would cover this and the loss in bug 2.
+- **May a retired satellite's leaving delay other tiles?** README.md says that it cancels every
+  booking. In Loom, retire Petrel at beat 150. When it leaves at 152, tile 291 goes from being due
+  at 158 to 164. That was the worst delay from retiring each satellite of each constellation at 20
+  different beats. No tile lost its route.
+- **Should the page support high-contrast themes?** With forced colors and a light theme, Reverse
+  and Retire are black on the night sky, and the chosen pace and constellation are pale on gray.
+
+### What was tried
+
+All but the first of these used the built page in Chromium, on a real clock. Drawing was turned off
+between pictures, so the times leave out the GPU.
+
+- 200 generated runs of 60 steps, with changes in the middle of beats. A separate search found no
+  link booked twice and no sooner route for any tile, except during drags. In 600 more skies, each
+  run for two days, no tile was aloft for more than 176 beats.
+- Nine minutes at the fast pace, through 22 sunsets, with random changes in the last five. Each
+  booking in the timetable lay within a contact, and the caption always fitted and had one holder.
+  The heap ended near 6 MB.
+- Keys held down, in each constellation and with the whole fleet bunched. The worst stall was 0.7
+  seconds, and the page caught up within a second of letting go.
+- Losing the GPU, freezing the tab and starting again, each during a drag. A worker that fails to
+  load at first, and a browser without WebGPU.
+- Keys after the button with the focus has gone, keys with Alt, Ctrl or Command, and a Russian
+  keyboard, on which Ctrl+Z works but L doesn't.
+- 168 sizes of window from 320 by 400 to 2,560 by 1,366, with no advice on show, for panels that
+  overlap or cover an orbit. Windows from 1 by 1 to 7,680 by 2,160, for crashes.
+- Not tried: a real GPU, phone or screen reader, or any other browser.
