@@ -2,6 +2,7 @@
 import browser
 import gpu
 import graphics
+import widgets/dialog
 import widgets/toasts
 import widgets/tooltips
 import ./album
@@ -18,6 +19,11 @@ import ./panels/forecast { ForecastPanel }
 import ./panels/help { Help }
 import ./panels/inspector { Inspector }
 import ./session
+
+// Nothing on the page starts again, unless there's nothing to lose or the person has agreed to it.
+claim before session.restart(_) {
+  hand.has_work_to_lose() returned false or dialog.confirm returned true
+}
 
 var sky_canvas: HTMLCanvasElement? = none
 var ground_canvas: HTMLCanvasElement? = none

@@ -28,9 +28,15 @@ pub live cursor: Literal = match @target {
   :nothing => "default"
 }
 
-// The world is only held from a drag's first frame, and only while what's dragged is in the sky. An
-// undo could bring that back under the pointer, so it waits for the whole drag.
-pub live can_undo = session.can_undo and not (@is_dragging and @target is :node(_) | :ring(_))
+// The world is only held from a drag's first frame, and only while what's dragged is in the sky.
+// This is true for the whole drag.
+live is_carrying = @is_dragging and @target is :node(_) | :ring(_)
+
+// An undo could bring what was retired back under the pointer, so it waits for the whole drag.
+pub live can_undo = session.can_undo and not @is_carrying
+
+// Whether there's a change to take back, or one that's being made.
+pub fn has_work_to_lose() -> Bool { session.can_undo or @is_carrying }
 
 pub fn undo() {
   if @can_undo { session.undo() }
