@@ -112,6 +112,7 @@ view Page() {
       <p class="alert no-gpu">"This page needs a browser that has WebGPU."</p>
     }
     if commands.shows_help { <Help/> }
+    <dialog.ConfirmDialog/>
     <tooltips.Tooltips/>
     <toasts.ToastList/>
   </main>

@@ -87,6 +87,12 @@ pub fn leave() {
   if @pressed is none { @place = none }
 }
 
+// Lets go of whatever is held, and ignores the pointers that are down until they're pressed again.
+pub fn forget() {
+  @pointers = gestures.Pointers.new()
+  let_go()
+}
+
 fn let_go() {
   (@pressed, @is_dragging) = (none, false)
   session.set_held(false)

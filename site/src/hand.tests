@@ -82,6 +82,7 @@ test "an orbit that's reversed while it's held stays reversed" {
 // Starts a paused Loom again, and drags something to each of these heights for a frame.
 fn drag_through(probe: Probe, held: vectors.Vec2<F64>, heights: [F64]) {
   probe.tab.click("Loom")
+  if probe.tab.is_visible("Keep my sky") { probe.tab.click("Start again") }
   probe.point(held)
   probe.tab.pointer_down()
   for height in heights {

@@ -125,3 +125,12 @@ pub fn Probe.has_relay(self, at: Vec2<F64>) -> Bool {
   color = @color(at)
   color.b > 170 and color.b >= color.r > 150
 }
+
+// The page on a touch screen. It has no GPU, so the world stands at the start of beat 40.
+pub fn open_touch_screen(width: Int, height: Int) -> BrowserTab {
+  tab = open_blank_tab()
+  tab.add_touch_screen()
+  tab.resize(width, height)
+  tab.visit("/")
+  tab
+}

@@ -74,7 +74,7 @@ test "starting again leaves nothing to undo, and a change isn't part of the undo
   set_time_limit(2m)
   tab = fresh_loom()
   tab.press("l")
-  tab.click("Ferries")
+  for button in ["Ferries", "Start again"] { tab.click(button) }
   expect tab.is_disabled("Undo")
   for _ in 0..2 {
     tab.press("b")

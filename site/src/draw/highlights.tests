@@ -61,6 +61,6 @@ test "whatever is selected, a point is lit just when a satellite there would hav
     }
 
     expect lit_from(probe, polar(height, degrees), points) == expected
-    probe.tab.click("Bare")
+    for button in ["Bare", "Start again"] { probe.tab.click(button) }
   }
 }

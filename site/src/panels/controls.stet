@@ -4,9 +4,9 @@ import ../advice
 import ../commands
 import ../constellations { Constellation }
 import ../fleet { Role }
-import ../following
 import ../hand
 import ../session { Pace }
+import ../starting
 
 pub view Title() {
   <header class="title">
@@ -54,7 +54,7 @@ pub view Controls() {
         <button
           aria-pressed={session.constellation == constellation}
           data-tip={constellation.description}
-          on.click={start_again(constellation)}
+          on.click={starting.start_again(constellation)}
         >
           {constellation.label}
         </button>
@@ -62,11 +62,6 @@ pub view Controls() {
     </div>
     <Playback/>
   </section>
-}
-
-fn start_again(constellation: Constellation) {
-  session.restart(constellation)
-  following.forget()
 }
 
 view Launcher(role: Role, label: Str) {

@@ -107,7 +107,7 @@ test "a trip has no difference if either side lands nothing" {
   expect figures(tab)[1].ends_with(" s")
     and differences(tab)[..2] == ["+{figures(tab)[0]} better", ""]
 
-  tab.click("Loom")
+  for button in ["Loom", "Start again"] { tab.click(button) }
   settle()
   expect figures(tab) == ["771", "3.8 s", "179"] and differences(tab) == no_figures
 }
@@ -165,7 +165,7 @@ test "a forecast that's overtaken never shows" {
 
   // The worker is about to start, or has started.
   wait(each(50ms, 105ms))
-  tab.click("Loom")
+  for button in ["Loom", "Start again"] { tab.click(button) }
   always(() => figures(tab)[0] != "0", () => wait(1s))
   expect figures(tab) == ["771", "3.8 s", "179"]
 }
