@@ -10,7 +10,7 @@ pub data Line { from: Vec2, to: Vec2, color: Rgb, width: F32 = 0.006, glow: F32 
 // A circle with no radius is a spot.
 pub data Circle { center: Vec2, radius: F32, color: Rgb, width: F32 = 0.006, glow: F32 = 0 }
 
-pub type Lights { lines: List<Line> = [], circles: List<Circle> = [] }
+pub type Lights { pub readonly lines: List<Line> = [], pub readonly circles: List<Circle> = [] }
 
 pub fn Lights.new() -> Lights { Lights {} }
 
