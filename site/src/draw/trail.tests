@@ -1,7 +1,10 @@
 import test_tabs { css }
 import ../builder
+import ../constellations { Constellation }
 import ../day { fresh }
-import ../orbits { degree }
+import ../fleet { Node }
+import ../history { History }
+import ../orbits { Angle, OrbitRadius, degree }
 import ../probe { Probe, polar }
 import ./geometry
 
@@ -62,6 +65,150 @@ test "a tile that loses its route keeps its line and its ring, and has no dots" 
   var world = fresh(:bare)
   builder.retire(edit world, harbor)
   expect degrees_passed(world) == every_ten(240, 340) and trail_of(world, 0).circles.size == 1
+}
+
+// ## Any changes at all
+
+const frame = 100
+
+// Where a tile was during one frame. The line has to show it if it's `owed`.
+data Sighting { moment: Int, place: Line, is_owed: Bool }
+
+// It watches one tile, frame by frame, and knows nothing of what the world remembers. `beams` has
+// each place of each hop's beam, and `arriving` and `beam` count only if their hop is completed.
+data Watch {
+  world: World,
+  tile: Size,
+  dragged: Node? = none,
+  sightings: List<Sighting> = [],
+  beams: List<List<Line>> = [],
+  arriving: List<Sighting> = [],
+  beam: List<Line> = [],
+  arrived: Int = 0,
+}
+
+// Who has the tile as a beat begins, which is this many from now.
+fn Watch.holder(self, ahead: Size) -> Node? {
+  network = @world.network
+  network.tiles.first_where(tile => tile.id == @tile)?.holder(network.now + ahead)
+}
+
+fn Watch.place(self, node: Node, moment: Instant) -> Vec2 {
+  antenna(@world.network.sky.orbit(node) else panic("there's no such node"), moment)
+}
+
+fn Watch.play_frame(edit self) {
+  (start, end) = (@world.moment(), @world.moment() + frame)
+  (some(holder), some(next)) = (@holder(0), @holder(1)) else return @world.pass(frame)
+  place = Line { from: @place(holder, start), to: @place(holder, end), color }
+  @sightings.push(Sighting { moment: start, place, is_owed: @dragged != holder })
+  if next != holder {
+    other = Line { from: @place(next, start), to: @place(next, end), color }
+    @arriving.push(Sighting { moment: start, place: other, is_owed: false })
+    @beam.extend([Line { ..place, to: other.from }, Line { ..other, from: place.to }])
+  }
+
+  // Only the last minute of a wait is owed, and a tile is at either end in the beat of its hop.
+  is_handed_on = next != holder and end % moments_per_beat == 0
+  for edit seen in @sightings {
+    if @arrived <= seen.moment < end - 150 * moments_per_beat { seen.is_owed = false }
+    if is_handed_on and seen.moment >= end - moments_per_beat { seen.is_owed = false }
+  }
+
+  if is_handed_on {
+    @sightings.extend(@arriving)
+    @beams.push(@beam)
+    @arrived = end
+  }
+
+  @world.pass(frame)
+  if @world.part == 0 { (@arriving, @beam) = ([], []) }
+}
+
+fn is_same(line: Line, other: Line) -> Bool { (line.from, line.to) == (other.from, other.to) }
+
+fn Watch.check(self) {
+  (lines, places) = (trail_of(@world, @tile).lines, @sightings.map(seen => seen.place))
+  for line in lines {
+    is_beam = @beams.any(beam => beam.any(real => is_same(real, line)))
+    expect is_beam
+      or [line.from, line.from.mix(line.to, 0.5), line.to].all(at => passes(places, at))
+  }
+
+  for seen in @sightings {
+    expect not seen.is_owed or passes(lines, seen.place.from.mix(seen.place.to, 0.5))
+  }
+
+  for beam in @beams {
+    expect lines.any(line => beam.any(real => is_same(real, line)))
+  }
+}
+
+type Who = holder | receiver | other(u8)
+type Act = move(OrbitRadius, Angle) | nudge | reverse | retire | grab | let_go | undo
+
+// `to_hop` plays until the tile's next hop, and then for this many frames.
+type Step = act(Who, Act) | play(u8) | to_hop(Tenths)
+type Tenths = Int where 0 <= it < 10
+
+fn Watch.change(edit self, edit history: History, who: Who, act: Act) {
+  nodes = @world.network.sky.placed().map(((node, _)) => node)
+  node = match who {
+    :holder => @holder(0) else return
+    :receiver => @holder(1) else return
+    :other(place) => nodes.get(place % max(nodes.size, 1)) else return
+  }
+
+  if act is :move(..) | :nudge | :reverse | :retire {
+    history.begin_change(@world.network.sky, false)
+  }
+
+  match act {
+    :move(radius, angle) => builder.put(edit @world, node, radius, angle)
+    :nudge => builder.nudge(edit @world, node, 0, 5 * degree)
+    :reverse => builder.reverse_ring(edit @world, node)
+    :retire => builder.retire(edit @world, node)
+    :grab => {
+      @world.hold()
+      @dragged = node
+    }
+    :let_go => {
+      @world.let_go()
+      @dragged = none
+    }
+    :undo => if not history.is_empty() { history.undo(edit @world) }
+  }
+
+  if act is :move(..) | :nudge | :reverse | :retire { history.end_change(@world.network.sky) }
+}
+
+test "a tile's line shows just where it has been, and no change moves it" (
+  tile: Tenths,
+  steps: [Step; 12],
+) {
+  set_time_limit(2m)
+  var watch = Watch { world: World(Constellation.ferries.sky()), tile }
+  var history = History()
+  while watch.holder(0) is none { watch.play_frame() }
+  for step in steps {
+    match step {
+      :act(who, act) => {
+        before = trail_of(watch.world, tile).lines
+        watch.change(edit history, who, act)
+        expect trail_of(watch.world, tile).lines == before
+      }
+      :play(frames) => for _ in 0..frames { watch.play_frame() }
+      :to_hop(frames) => {
+        for _ in 0..400 {
+          if watch.holder(0) is some(holder) and watch.holder(1) == holder { watch.play_frame() }
+        }
+
+        for _ in 0..frames { watch.play_frame() }
+      }
+    }
+
+    watch.check()
+  }
 }
 
 // ## On the page
