@@ -95,14 +95,14 @@ pub fn forget() {
 
 fn let_go() {
   (@pressed, @is_dragging) = (none, false)
-  session.set_held(false)
+  session.set_held([])
 }
 
 // Keeps what's held under the pointer. It's called on each frame, or a satellite would fly away.
 pub fn carry(is_held: Bool = true) {
   at = @place else return
   if not @is_dragging { return }
-  session.set_held(@target.is_in(session.world.network.sky))
+  session.set_held(@target.nodes_in(session.world.network.sky))
   match @target {
     :node(node) => session.move(node, radius_at(at), angle_at(at), is_held: is_held)
     :ring(ring) => session.resize(ring, radius_at(at))

@@ -111,13 +111,14 @@ pub fn add(role: Role, radius: Int, angle: Angle) -> Bool {
   true
 }
 
-// Says whether the pointer is carrying something. Tiles don't trade their routes while it is, so
-// even a drag that moves nothing is a change.
-pub fn set_held(is_held: Bool) {
+// Says what the pointer is carrying, if anything. Tiles don't trade their routes meanwhile, so even
+// a drag that moves nothing is a change.
+pub fn set_held(nodes: List<Node>) {
+  is_held = not nodes.is_empty()
   if is_held == @world.is_held { return }
   if is_held {
     begin_change(@world, Clock.monotonic())
-    @world.hold()
+    @world.hold(dragged: nodes)
   } else {
     @world.let_go()
     end_change()

@@ -1,11 +1,19 @@
 // The whole of one tile's journey: the hops that it has made, and those that are booked for it.
-import ./album { Cell, Hop }
+import ./album { Cell, Hop, Ride }
 import ./fleet { Node }
 import ./orbits { Beat }
 import ./world { World }
 
 // `lands` is the beat in which it reached the ground or is due to, and is none if it has no route.
-pub data Story { tile: Size, cell: Cell, camera: Node, taken: Beat, hops: List<Hop>, lands: Int? }
+pub data Story {
+  tile: Size,
+  cell: Cell,
+  camera: Node,
+  taken: Beat,
+  hops: List<Hop>,
+  rides: List<Ride>,
+  lands: Int?,
+}
 
 // A node that holds the tile on its way, and the number of beats that it waits there.
 pub data Stay { node: Node, wait: Int, is_current: Bool }
@@ -21,7 +29,16 @@ pub fn of(world: World, id: Size) -> Story? {
     if tile.has_route() { lands = tile.ends() }
   }
 
-  Story { tile: id, cell: journey.cell, camera: journey.camera, taken: journey.taken, hops, lands }
+  rides = journey.rides + journey.wait
+  Story {
+    tile: id,
+    cell: journey.cell,
+    camera: journey.camera,
+    taken: journey.taken,
+    hops,
+    rides,
+    lands,
+  }
 }
 
 // The beat in which a tile is taken doesn't count as a wait, since no tile can leave in it.

@@ -15,12 +15,12 @@ const margin = 700
 
 pub type Target = node(Node) | ring(Ring) | ground | space | nothing
 
-// Whether there's something to carry. What was pressed may have been retired since.
-pub fn Target.is_in(self, sky: Sky) -> Bool {
+// What there is to carry. What was pressed may have been retired since.
+pub fn Target.nodes_in(self, sky: Sky) -> List<Node> {
   match self {
-    :node(node) => sky.has(node)
-    :ring(ring) => ring.nodes.any(node => sky.has(node))
-    :ground | :space | :nothing => false
+    :node(node) => if sky.has(node) { [node] } else { [] }
+    :ring(ring) => ring.nodes.filter(node => sky.has(node))
+    :ground | :space | :nothing => []
   }
 }
 

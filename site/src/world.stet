@@ -1,5 +1,5 @@
 // The running world. On each beat it completes the hops, takes pictures and books routes for them.
-import ./album { Album, Hop }
+import ./album { Album, Hop, Ride }
 import ./fleet { Node }
 import ./network { Network }
 import ./orbits { Beat, Instant, Orbit, degree, moments_per_beat }
@@ -22,7 +22,8 @@ pub const afterglow_beats = 30
 pub data Cut { hop: Hop, moment: Instant }
 
 // `part` is the number of moments that have passed in the present beat. While something is held,
-// the sky changes on every frame, so tiles don't trade their routes until it's let go.
+// the sky changes on every frame, so tiles don't trade their routes until it's let go, and the
+// rides aboard the `dragged` nodes aren't noted. `changed` is when the sky was last changed.
 pub type World {
   pub readonly network: Network,
   pub readonly album: Album = Album(),
@@ -30,7 +31,11 @@ pub type World {
   pub readonly recent_cuts: List<Cut> = [],
   pub readonly part: Int = 0,
   pub readonly is_held: Bool = false,
+  dragged: List<Node> = [],
+  changed: Instant = 0,
 }
+  // Only time adds to a tile's journey, so no change to the sky can redraw one.
+  claim every pub method except [pass] { identical(@album, old @album) }
   // Whatever happens, no tile is left waiting that has a way down.
   claim every pub method {
     if (old @network).is_booked_up() { @network.is_booked_up() }
@@ -71,6 +76,7 @@ pub fn World.pass(edit self, moments: Size) {
   // Unless a satellite leaves, each tile keeps its booking or trades it for one that lands sooner.
   claim if has_all_of(@network.sky, before.sky) { keeps_bookings(before, @network) }
 
+  var since = @part
   @part += moments
   while @part >= moments_per_beat {
     invariant @network.now * moments_per_beat + @part
@@ -79,12 +85,29 @@ pub fn World.pass(edit self, moments: Size) {
     invariant if has_all_of(@network.sky, before.sky) { keeps_bookings(before, @network) }
 
     @part -= moments_per_beat
+    @note_rides(since, moments_per_beat)
+    since = 0
     @finish_beat()
     @remove_retired()
     spec middle = @network
     prove if has_all_of(@network.sky, before.sky) { keeps_bookings(before, middle) }
     @begin_beat()
     proof if has_all_of(@network.sky, before.sky) { keeps_on(before, middle, @network) }
+  }
+
+  @note_rides(since, @part)
+}
+
+// Notes where each tile was between two points in the present beat.
+fn World.note_rides(edit self, from_part: Int, until_part: Int) {
+  if from_part == until_part { return }
+  start = @network.now * moments_per_beat
+  (from, until) = (start + from_part, start + until_part)
+  for tile in @network.tiles {
+    holder = tile.holder(@network.now)
+    orbit = @network.sky.orbit(holder) else panic("a tile has no holder")
+    if not @dragged.has(holder) { @album.note_ride(tile.id, Ride { orbit, from, until }) }
+    @album.trim_wait(tile.id, until)
   }
 }
 
@@ -164,6 +187,7 @@ pub fn World.change_sky(edit self, sky: Sky) {
   if sky == @network.sky { return }
   before = @hops()
   if not @network.rearrange(sky) { panic("a node can only be removed by retiring it") }
+  @changed = @moment()
   @remove_retired()
   @book_routes()
   @trade_routes()
@@ -176,10 +200,10 @@ pub fn World.change_sky(edit self, sky: Sky) {
   }
 }
 
-pub fn World.hold(edit self) {
-  claim identical(self, World { ..old self, is_held: true })
+pub fn World.hold(edit self, dragged: List<Node> = []) {
+  claim identical(self, World { ..old self, is_held: true, dragged })
 
-  @is_held = true
+  (@is_held, @dragged) = (true, dragged)
 }
 
 pub fn World.let_go(edit self) {
@@ -188,7 +212,7 @@ pub fn World.let_go(edit self) {
     and @network.taken == old @network.taken
 
   if not @is_held { return }
-  @is_held = false
+  (@is_held, @dragged) = (false, [])
   @trade_routes()
 }
 
@@ -212,7 +236,8 @@ pub fn World.hop(self, tile: Tile, beat: Beat) -> Hop {
   (from, to) = (tile.holder(beat), tile.holder(beat + 1))
   from_orbit = @network.sky.orbit(from) else panic("a beam has no sender")
   to_orbit = @network.sky.orbit(to) else panic("a beam has no receiver")
-  Hop { tile: tile.id, beat, from, to, from_orbit, to_orbit }
+  moment = max(beat * moments_per_beat + moments_per_beat / 2, @changed)
+  Hop { tile: tile.id, beat, moment, from, to, from_orbit, to_orbit }
 }
 
 fn World.finish_beat(edit self) {

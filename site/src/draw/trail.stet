@@ -1,7 +1,7 @@
 // The way that the followed tile takes across the sky. It rides an arc of an orbit while it waits,
 // and crosses a straight line at each hop. What's behind it is solid, and what's booked is dotted.
 import shading { Vec2, rgb }
-import ../orbits { Instant, Orbit, moments_per_beat }
+import ../album { Ride }
 import ../story { Story }
 import ../world { World }
 import ./craft { antenna }
@@ -14,22 +14,24 @@ const dot_spacing: F32 = 0.055
 // An arc is drawn as straight pieces, each of which takes this long to fly.
 const moments_per_piece = 500
 
-// A tile may be stranded for hours, so only the end of a wait is drawn.
-const longest_arc = 150 * moments_per_beat
-
 pub fn add_to(edit lights: Lights, story: Story, world: World) {
-  now = world.moment()
-  var since = story.taken * moments_per_beat
+  for ride in story.rides { add_arc(edit lights, ride, true) }
+
+  // A hop that's under way may still be cut, so it's dotted until it's over.
+  var since = world.moment()
   for hop in story.hops {
-    middle = hop.beat * moments_per_beat + moments_per_beat / 2
-    add_arc(edit lights, hop.from_orbit, max(since, middle - longest_arc), middle, now)
+    is_past = hop.beat < world.network.now
+    if not is_past {
+      add_arc(edit lights, Ride { orbit: hop.from_orbit, from: since, until: hop.moment }, is_past)
+      since = hop.moment
+    }
+
     add_piece(
       edit lights,
-      antenna(hop.from_orbit, middle),
-      antenna(hop.to_orbit, middle),
-      middle <= now,
+      antenna(hop.from_orbit, hop.moment),
+      antenna(hop.to_orbit, hop.moment),
+      is_past,
     )
-    since = middle
   }
 
   if whereabouts(story, world) is some(center) {
@@ -37,10 +39,13 @@ pub fn add_to(edit lights: Lights, story: Story, world: World) {
   }
 }
 
-fn add_arc(edit lights: Lights, orbit: Orbit, from: Instant, until: Instant, now: Instant) {
-  for start in from..until by moments_per_piece {
-    end = start + moments_per_piece
-    add_piece(edit lights, antenna(orbit, start), antenna(orbit, end), end <= now)
+// The pieces end at the same moments whenever the ride begins, so that the dots stand still.
+fn add_arc(edit lights: Lights, ride: Ride, is_past: Bool) {
+  var start = ride.from
+  while start < ride.until {
+    end = min((start / moments_per_piece + 1) * moments_per_piece, ride.until)
+    add_piece(edit lights, antenna(ride.orbit, start), antenna(ride.orbit, end), is_past)
+    start = end
   }
 }
 

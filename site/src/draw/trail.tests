@@ -4,7 +4,7 @@ import ../constellations { Constellation }
 import ../day { fresh }
 import ../fleet { Node }
 import ../history { History }
-import ../orbits { Angle, OrbitRadius, degree }
+import ../orbits { Angle, Instant, Orbit, OrbitRadius, degree, moments_per_beat }
 import ../probe { Probe, polar }
 import ./geometry
 
@@ -65,6 +65,18 @@ test "a tile that loses its route keeps its line and its ring, and has no dots" 
   var world = fresh(:bare)
   builder.retire(edit world, harbor)
   expect degrees_passed(world) == every_ten(240, 340) and trail_of(world, 0).circles.size == 1
+}
+
+test "a long wait is cut to its last minute, however often its holder is moved" {
+  var world = fresh(:bare)
+  builder.retire(edit world, harbor)
+  for _ in 0..100 {
+    builder.nudge(edit world, iris, 0, degree)
+    world.pass(7 * moments_per_beat)
+  }
+
+  rides = story.of(world, 0)?.rides else []
+  expect rides.size == 22 and rides.sum(ride => ride.until - ride.from) == 150 * moments_per_beat
 }
 
 // ## Any changes at all
@@ -169,7 +181,7 @@ fn Watch.change(edit self, edit history: History, who: Who, act: Act) {
     :reverse => builder.reverse_ring(edit @world, node)
     :retire => builder.retire(edit @world, node)
     :grab => {
-      @world.hold()
+      @world.hold(dragged: [node])
       @dragged = node
     }
     :let_go => {
@@ -213,6 +225,14 @@ test "a tile's line shows just where it has been, and no change moves it" (
 
 // ## On the page
 
+fn following_first_tile() -> Probe {
+  var probe = Probe()
+  for button in ["Pause", "Bare"] { probe.tab.click(button) }
+  probe.twin = fresh(:bare)
+  probe.tab.press("t")
+  probe
+}
+
 // Which of these places on Iris's first orbit have a line or dots, in a new frame.
 fn lit(probe: Probe, places: [F64]) -> List<F64> {
   probe.draw()
@@ -221,10 +241,7 @@ fn lit(probe: Probe, places: [F64]) -> List<F64> {
 
 test "the page goes on showing where a tile has been, whatever is done to the sky" with test_tabs {
   set_time_limit(5m)
-  var probe = Probe()
-  for button in ["Pause", "Bare"] { probe.tab.click(button) }
-  probe.twin = fresh(:bare)
-  probe.tab.press("t")
+  probe = following_first_tile()
   expect lit(probe, [240.0, 20.0, 90.0]) == [240.0, 20.0]
 
   probe.tab.press("delete")
@@ -238,4 +255,17 @@ test "the page goes on showing where a tile has been, whatever is done to the sk
   probe.drag(probe.place(iris), polar(13.0 / 6.0, 135.0))
   probe.tab.pointer_up()
   expect lit(probe, [240.0, 320.0]) == [240.0, 320.0]
+}
+
+test "a drag in a moving sky leaves no line along the pointer's way" with test_tabs {
+  set_time_limit(5m)
+  var probe = following_first_tile()
+  probe.speed_up()
+  probe.drag(probe.place(iris), polar(10.0 / 6.0, 150.0))
+  probe.skip(1)
+  probe.tab.press("p")
+  probe.skip(2)
+  probe.point(polar(10.0 / 6.0, 200.0))
+  probe.skip(1)
+  expect lit(probe, [240.0, 151.0]) == [240.0]
 }
