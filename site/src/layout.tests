@@ -1,0 +1,56 @@
+// How the page scrolls, and that its parts stay put and clear of each other.
+import test_tabs { BrowserTab, css, wait }
+import ./panels/forecast { figures, settle }
+import ./probe { open_touch_screen }
+
+with test_tabs
+
+const page = css("main")
+
+fn scrolled(tab: BrowserTab) -> F64 { -tab.bounding_box(page).y }
+
+// Scrolls as far as the page allows toward having this part's top so far down the screen.
+fn scroll_to(tab: BrowserTab, part: Str, y: F64) {
+  tab.point_at(page, 4.0, scrolled(tab) + 4.0)
+  tab.scroll_by(page, 0.0, tab.bounding_box(part).y - y)
+}
+
+// Taps a place on the screen, whatever is there.
+fn tap_at(tab: BrowserTab, x: F64, y: F64) {
+  tab.finger_down(page, x, scrolled(tab) + y)
+  tab.finger_up()
+}
+
+fn places(tab: BrowserTab) -> List<test_tabs.BoundingBox> {
+  tab.bounding_boxes(css(".controls button"))
+}
+
+// ## Jumping
+
+test "the controls stay where they are when Retire is tapped" {
+  set_time_limit(2m)
+  tab = open_touch_screen(390, 844)
+  tab.press("l")
+  scroll_to(tab, "Retire", 672.0)
+  (retire, before) = (tab.bounding_box("Retire"), places(tab))
+  expect (retire.y - 672.0).abs() < 1.0
+  tap_at(tab, retire.x + 20.0, retire.y + 20.0)
+  expect not tab.is_visible("Retire") and places(tab) == before
+}
+
+test "two taps on one spot undo two changes, at the bottom of the page" {
+  set_time_limit(2m)
+  tab = open_touch_screen(390, 844)
+  tab.press("b")
+  wait(3s)
+  tab.press("l")
+  scroll_to(tab, "Undo", -2000.0)
+  undo = tab.bounding_box("Undo")
+  for _ in 0..2 {
+    tap_at(tab, undo.x + 20.0, undo.y + 20.0)
+    wait(1s)
+    expect tab.bounding_box("Undo") == undo
+  }
+
+  expect figures(tab) == ["771", "3.8 s", "179"] and tab.is_disabled("Undo")
+}
