@@ -54,3 +54,31 @@ test "two taps on one spot undo two changes, at the bottom of the page" {
 
   expect figures(tab) == ["771", "3.8 s", "179"] and tab.is_disabled("Undo")
 }
+
+// Does something with the page scrolled as far as it goes, or with a part at the top of the screen.
+fn check_steady(tab: BrowserTab, top: Str?, step: fn()) {
+  scroll_to(tab, top else page, if top is none { -9000.0 } else { 0.0 })
+  before = places(tab)
+  step()
+  settle()
+  expect places(tab) == before
+}
+
+test "no key or tap moves the controls, wherever the page is scrolled to" {
+  set_time_limit(5m)
+  (width, height) = each((390, 844), (844, 390))
+  top: Text? = each(none, css(".controls"), css(".inspector"))
+  tab = open_touch_screen(width, height)
+  for keys in ["l", "n", "n", "b", "delete", "n", "ctrl+z", "? escape"] {
+    check_steady(tab, top, () => for key in keys.words() { tab.press(key) })
+  }
+
+  for button in ["Vesper", "Petrel", "Retire", "Undo", "Bare", "How it works"] {
+    tab.press("l")
+    check_steady(tab, top, () => {
+      box = tab.bounding_box(button)
+      if 0.0 <= box.y < F64(height) - 10.0 { tap_at(tab, box.x + 8.0, box.y + 8.0) }
+      tab.press("escape")
+    })
+  }
+}
