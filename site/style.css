@@ -62,7 +62,8 @@ canvas { display: block; }
 .role-relay { color: #dbe6ff; }
 .role-station { color: #8af0d2; }
 
-.inspector { display: flex; flex-direction: column; min-height: 0; }
+/* It doesn't shrink, and the browser doesn't scroll to follow its rows, so the page never jumps. */
+.inspector { display: flex; flex-direction: column; min-height: var(--tallest); overflow-anchor: none; }
 .inspector header { display: flex; align-items: start; }
 .inspector hgroup { flex: 1; min-width: 0; margin: 0; }
 .inspector h2 { margin: 0; font: italic 500 22px/32px Georgia, "Times New Roman", serif; }
@@ -110,7 +111,7 @@ canvas { display: block; }
   .title { grid-area: 1 / 1; z-index: 1; align-self: start; padding: 20px 0 0 20px; pointer-events: none; }
   .controls { grid-area: 2 / 1; z-index: 1; align-self: end; padding: 0 16px 16px 20px; }
   .forecast { grid-area: 1 / 3; z-index: 1; padding: 14px 20px 0 0; }
-  .inspector { grid-area: 2 / 3; z-index: 1; padding: 4px 20px 8px 0; }
+  .inspector { grid-area: 2 / 3; z-index: 1; min-height: 0; padding: 4px 20px 8px 0; }
   .ground { grid-area: 3 / 1 / 4 / 4; gap: 4px; padding-block: 8px 2px; }
   #panorama { width: min(100vw - 40px, 120dvh); }
   .caption { grid-template-columns: auto minmax(0, 1fr); height: 40px; overflow: visible; }

@@ -1,6 +1,6 @@
 // How the page scrolls, and that its parts stay put and clear of each other.
 import test_tabs { BrowserTab, css, wait }
-import ./panels/forecast { figures, settle }
+import ./panels/forecast { figures }
 import ./probe { open_touch_screen }
 
 with test_tabs
@@ -60,13 +60,13 @@ fn check_steady(tab: BrowserTab, top: Str?, step: fn()) {
   scroll_to(tab, top else page, if top is none { -9000.0 } else { 0.0 })
   before = places(tab)
   step()
-  settle()
+  wait(20ms)
   expect places(tab) == before
 }
 
 test "no key or tap moves the controls, wherever the page is scrolled to" {
   set_time_limit(5m)
-  (width, height) = each((390, 844), (844, 390))
+  (width, height) = each((390, 844), (568, 320))
   top: Text? = each(none, css(".controls"), css(".inspector"))
   tab = open_touch_screen(width, height)
   for keys in ["l", "n", "n", "b", "delete", "n", "ctrl+z", "? escape"] {

@@ -1,4 +1,5 @@
 // The panel about the node that's selected, with its timetable.
+import browser
 import icons { Icon }
 import ../day { Work }
 import ../draw/loom
@@ -8,8 +9,22 @@ import ../schedule { Link, span }
 import ../session
 import ../wording
 
+// On a phone it's last on the page, which would have to scroll back if it shrank. So it keeps the
+// greatest height that it has had.
 pub view Inspector() {
-  <section class="inspector" aria-label="Timetable">
+  var tallest = 0.0
+
+  fn watch(element: HTMLElement) {
+    ResizeObserver(_ => @tallest = max(@tallest, element.get_bounding_client_rect().height))
+      .observe(element)
+  }
+
+  <section
+    class="inspector"
+    aria-label="Timetable"
+    style.--tallest="{@tallest}px"
+    on.mount={watch(element)}
+  >
     if session.selected is some(node) {
       <Heading node={node}/>
       <Prospect node={node}/>
