@@ -1,7 +1,9 @@
 // How the page scrolls, and that its parts stay put and clear of each other.
 import test_tabs { BrowserTab, css, wait }
+import vectors { vec2 }
 import ./panels/forecast { figures }
-import ./probe { open_touch_screen }
+import ./probe { Probe, open_touch_screen }
+import ./session
 
 with test_tabs
 
@@ -81,4 +83,42 @@ test "no key or tap moves the controls, wherever the page is scrolled to" {
       tab.press("escape")
     })
   }
+}
+
+// ## Swiping
+
+const sky = css("#sky")
+
+// Slides a finger from a place on the screen, and returns how far the page scrolled.
+fn swipe(tab: BrowserTab, x: F64, y: F64, down: F64) -> F64 {
+  before = scrolled(tab)
+  tab.finger_down(page, x, before + y)
+  tab.finger_move(page, x, before + y + down)
+  tab.finger_up()
+  scrolled(tab) - before
+}
+
+test "a swipe beside the planet scrolls a phone that's held sideways, and a drag doesn't" {
+  set_time_limit(3m)
+  (width, height) = each((844, 390), (667, 375), (900, 700))
+  tab = open_touch_screen(width, height)
+  (right, middle) = (F64(width) - 30.0, F64(height) / 2.0)
+  for (x, down) in [(30.0, 100.0), (30.0, -100.0), (right, 100.0), (right, -100.0)] {
+    scroll_to(tab, sky, 0.0)
+    expect swipe(tab, x, middle, down) * down < 0.0
+  }
+
+  expect tab.is_disabled("Undo") and tab.texts(css(".inspector h2")) == ["Harbor"]
+  while tab.bounding_box("Undo").y > F64(height) - 44.0 {
+    expect swipe(tab, 30.0, middle, -150.0) > 0.0
+  }
+
+  while scrolled(tab) > 0.0 { expect swipe(tab, 30.0, middle, 150.0) < 0.0 }
+
+  scroll_to(tab, sky, 0.0)
+  expect tab.bounding_box(sky).height == F64(height)
+  probe = Probe { tab, twin: session.started(:loom), sky_size: vec2(F64(width), F64(height)) }
+  iris = probe.pixel(probe.place(0))
+  expect swipe(tab, iris.x, iris.y, 60.0) == 0.0
+  expect tab.texts(css(".inspector h2")) == ["Iris"] and not tab.is_disabled("Undo")
 }
