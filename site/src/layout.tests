@@ -122,3 +122,19 @@ test "a swipe beside the planet scrolls a phone that's held sideways, and a drag
   expect swipe(tab, iris.x, iris.y, 60.0) == 0.0
   expect tab.texts(css(".inspector h2")) == ["Iris"] and not tab.is_disabled("Undo")
 }
+
+test "in a window of any shape, there's a place 44 pixels each way from which a swipe scrolls" {
+  set_time_limit(3m)
+  (width, height) = each((240, 240), (320, 340), (700, 680), (959, 959), (1400, 559))
+  tab = open_touch_screen(width, height)
+  (right, bottom) = (F64(width) - 46.0, F64(height) - 46.0)
+  squares = [(right / 2.0, bottom / 2.0), (1.0, 1.0), (right, 1.0), (1.0, bottom), (right, bottom)]
+  for top in [0.0, -25.0] {
+    expect squares.any(((x, y)) => {
+      [(x, y), (x + 44.0, y), (x, y + 44.0), (x + 44.0, y + 44.0)].all(((from_x, from_y)) => {
+        scroll_to(tab, sky, top)
+        swipe(tab, from_x, from_y, if from_y < 100.0 { 60.0 } else { -60.0 }) != 0.0
+      })
+    })
+  }
+}
