@@ -7,7 +7,7 @@ html, body { margin: 0; background: var(--night); }
 /* On a phone the parts are stacked, and the page scrolls. */
 main { position: relative; display: grid; grid-template-columns: 100%; background: var(--night); }
 canvas { display: block; }
-#sky { width: 100%; height: min(100vw, 100dvh); touch-action: none; }
+#sky { width: 100%; height: min(100vw, 100dvh); touch-action: pan-y; }
 .title, .forecast, .controls, .inspector { padding: 16px; }
 .no-gpu { position: absolute; inset: 40dvh 0 auto; width: fit-content; margin: auto; }
 
@@ -107,7 +107,7 @@ canvas { display: block; }
 /* In a wider window, the panels go on the two sides of the sky. */
 @media (min-width: 960px) and (min-height: 560px) {
   main { height: 100dvh; grid-template: auto minmax(0, 1fr) auto / 290px minmax(0, 1fr) 290px; }
-  #sky { grid-area: 1 / 2 / 3 / 3; height: 100%; min-height: 0; mask: linear-gradient(90deg, #0000, #000 28px calc(100% - 28px), #0000); }
+  #sky { grid-area: 1 / 2 / 3 / 3; height: 100%; min-height: 0; touch-action: none; mask: linear-gradient(90deg, #0000, #000 28px calc(100% - 28px), #0000); }
   .title { grid-area: 1 / 1; z-index: 1; align-self: start; padding: 20px 0 0 20px; pointer-events: none; }
   .controls { grid-area: 2 / 1; z-index: 1; align-self: end; padding: 0 16px 16px 20px; }
   .forecast { grid-area: 1 / 3; z-index: 1; padding: 14px 20px 0 0; }

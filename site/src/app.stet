@@ -90,6 +90,8 @@ view Page() {
       style.cursor={hand.cursor}
       on.mount={@sky_canvas = element}
       on.pointerdown={hand.press(event)}
+      // This follows the press. A finger that has hold of nothing is left to scroll the page.
+      on.touchstart={if hand.has_grip { event.prevent_default() }}
       on.pointermove={hand.move(event)}
       on.pointerup={hand.lift(event)}
       on.pointercancel={hand.cancel(event)}

@@ -28,9 +28,12 @@ pub live cursor: Literal = match @target {
   :nothing => "default"
 }
 
+// Whether what's pressed is something that can be dragged.
+pub live has_grip = @pressed is some(:node(_) | :ring(_))
+
 // The world is only held from a drag's first frame, and only while what's dragged is in the sky.
 // This is true for the whole drag.
-live is_carrying = @is_dragging and @target is :node(_) | :ring(_)
+live is_carrying = @is_dragging and @has_grip
 
 // An undo could bring what was retired back under the pointer, so it waits for the whole drag.
 pub live can_undo = session.can_undo and not @is_carrying
