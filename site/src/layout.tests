@@ -1,5 +1,5 @@
 // How the page scrolls, and that its parts stay put and clear of each other.
-import test_tabs { BrowserTab, css, wait }
+import test_tabs { BrowserTab, css, open_tab, wait }
 import vectors { vec2 }
 import ./panels/forecast { figures }
 import ./probe { Probe, open_touch_screen }
@@ -136,5 +136,35 @@ test "in a window of any shape, there's a place 44 pixels each way from which a 
         swipe(tab, from_x, from_y, if from_y < 100.0 { 60.0 } else { -60.0 }) != 0.0
       })
     })
+  }
+}
+
+// ## Advice
+
+const advice = css(".advice")
+const instructions = css(".controls p", showing: "Drag a satellite")
+const words_and_buttons = css("h1, h2, p, dt, dd, button")
+
+// All of it is within the window's width, and it lies on nothing but itself.
+fn check_clear(tab: BrowserTab, part: Str) {
+  box = tab.bounding_box(part)
+  expect box.x + box.width <= tab.bounding_box(page).width and not tab.overflows_horizontally(part)
+  expect tab.bounding_boxes(words_and_buttons).filter(other => other.overlaps(box)) == [box]
+}
+
+test "in a low window, the advice can be read, and the instructions come back when it goes" {
+  set_time_limit(2m)
+  tab = open_tab("/")
+  for (width, height) in [(960, 560), (1280, 585), (1366, 600), (1920, 560)] {
+    tab.resize(width, height)
+    before = (tab.bounding_box(sky), places(tab))
+    tab.press("delete")
+    expect tab.is_visible("There's nowhere to land. Tap the planet to build a station.")
+    check_clear(tab, advice)
+    expect (tab.bounding_box(sky), places(tab)) == before
+
+    tab.press("ctrl+z")
+    expect not tab.has_text(page, "There's nowhere to land")
+    check_clear(tab, instructions)
   }
 }
