@@ -1,5 +1,5 @@
 // How the page scrolls, and that its parts stay put and clear of each other.
-import test_tabs { BrowserTab, css, open_tab, wait }
+import test_tabs { BrowserTab, becomes_true, css, open_blank_tab, open_tab, wait }
 import vectors { vec2 }
 import ./panels/forecast { figures }
 import ./probe { Probe, open_touch_screen }
@@ -167,4 +167,41 @@ test "in a low window, the advice can be read, and the instructions come back wh
     expect not tab.has_text(page, "There's nowhere to land")
     check_clear(tab, instructions)
   }
+}
+
+// These are on both sides of each height at which the layout changes.
+const windows = [
+  (240, 400), (320, 568), (390, 500), (568, 320), (844, 390), (960, 559), (960, 560), (960, 639),
+  (960, 640), (960, 719), (960, 720), (1280, 585),
+]
+
+fn check_in_all_windows(tab: BrowserTab, part: Str, words: Str) {
+  expect tab.has_text(part, words)
+  for (width, height) in windows {
+    tab.resize(width, height)
+    check_clear(tab, part)
+  }
+}
+
+test "the instructions and each piece of advice can be read in any window, with a mouse or not" {
+  set_time_limit(8m)
+  tab = open_blank_tab()
+  if each(false, true) { tab.add_touch_screen() }
+  tab.add_gpu()
+  tab.set_frame_rate(4)
+  tab.visit("/")
+  tab.set_gpu_drawing(false)
+  for button in ["Pause", "Bare", "Fast"] { tab.click(button) }
+  check_in_all_windows(tab, instructions, "Drag a satellite")
+
+  tab.press("delete")
+  check_in_all_windows(tab, advice, "There's nowhere to land.")
+
+  // Iris is taken to where it won't meet Harbor for over a minute.
+  for key in "ctrl+z n {"up ".repeat(13)} {"right ".repeat(22)}".words() { tab.press(key) }
+  check_in_all_windows(tab, advice, "8 tiles have no route yet.")
+
+  for key in "ctrl+z delete n delete p".words() { tab.press(key) }
+  expect becomes_true(20s, () => tab.has_text(page, "Nothing is taking pictures."))
+  check_in_all_windows(tab, advice, "Nothing is taking pictures.")
 }
