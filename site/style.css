@@ -9,7 +9,7 @@ main { position: relative; display: grid; grid-template-columns: 100%; backgroun
 canvas { display: block; }
 #sky { width: 100%; height: min(100vw, 100dvh); touch-action: pan-y; }
 .title, .forecast, .controls, .inspector { padding: 16px; }
-.no-gpu { position: absolute; inset: 40dvh 0 auto; width: fit-content; margin: auto; }
+.no-gpu { position: absolute; grid-row: 2; inset: 72px 0 auto; width: fit-content; margin: auto; }
 
 .title h1 { margin: 0; font: italic 500 28px/1.1 Georgia, "Times New Roman", serif; letter-spacing: 0; color: #ffe2b8; }
 .title p { margin: 8px 0 0; color: #d5d3e6; }
@@ -17,6 +17,7 @@ canvas { display: block; }
 /* The advice takes no room, so that the sky doesn't move under a finger when it appears. */
 .title { position: relative; }
 .title .advice { position: absolute; top: 100%; max-width: 270px; font-size: 13px; color: #ffcf87; pointer-events: none; }
+.advice { text-shadow: 0 0 2px var(--night), 0 0 3px var(--night), 0 0 4px var(--night), 0 0 6px var(--night); }
 
 .tally { display: flex; gap: 8px; margin: 14px 0 0; }
 .tally div { flex: 1; display: flex; flex-direction: column-reverse; }
@@ -104,10 +105,16 @@ canvas { display: block; }
 .help p { color: inherit; }
 .help .shortcuts { display: block; columns: 3 15rem; font-size: 13px; }
 
+/* In a window that's narrower than a phone, a row of buttons would push the controls off its edge. */
+@media (max-width: 299px) {
+  .segmented { flex-wrap: wrap; }
+}
+
 /* In a wider window, the panels go on the two sides of the sky. */
 @media (min-width: 960px) and (min-height: 560px) {
   main { height: 100dvh; grid-template: auto minmax(0, 1fr) auto / 290px minmax(0, 1fr) 290px; }
   #sky { grid-area: 1 / 2 / 3 / 3; height: 100%; min-height: 0; touch-action: none; mask: linear-gradient(90deg, #0000, #000 28px calc(100% - 28px), #0000); }
+  .no-gpu { grid-row: auto; top: 40dvh; }
   .title { grid-area: 1 / 1; z-index: 1; align-self: start; padding: 20px 0 0 20px; pointer-events: none; }
   .controls { grid-area: 2 / 1; z-index: 1; align-self: end; padding: 0 16px 16px 20px; }
   .forecast { grid-area: 1 / 3; z-index: 1; padding: 14px 20px 0 0; }
@@ -118,9 +125,17 @@ canvas { display: block; }
   .route { text-align: right; }
 }
 
-/* A low window would leave the contacts only a few rows, so the whole timetable scrolls. */
+/* A low window would leave the contacts only a few rows, so the whole timetable scrolls. The advice
+   has no room but the instructions', and on a touch screen they have none but the tagline's. */
 @media (min-width: 960px) and (min-height: 560px) and (max-height: 639px) {
   .inspector { display: block; overflow-y: auto; scrollbar-width: thin; }
+  .under-advice { visibility: hidden; }
+  @media (pointer: coarse) { .tagline { display: none; } }
+}
+
+/* A touch screen's words and buttons are larger, so the instructions give way in a higher window. */
+@media (min-width: 960px) and (min-height: 560px) and (max-height: 719px) and (pointer: coarse) {
+  .under-advice { visibility: hidden; }
 }
 
 /* When the orbits would clear the panels anyway, the sky runs on behind them. */

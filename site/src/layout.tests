@@ -205,3 +205,10 @@ test "the instructions and each piece of advice can be read in any window, with 
   expect becomes_true(20s, () => tab.has_text(page, "Nothing is taking pictures."))
   check_in_all_windows(tab, advice, "Nothing is taking pictures.")
 }
+
+test "the advice is clear of the notice that there's no WebGPU" {
+  set_time_limit(2m)
+  tab = open_tab("/")
+  tab.press("delete")
+  check_in_all_windows(tab, advice, "There's nowhere to land.")
+}

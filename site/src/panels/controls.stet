@@ -8,12 +8,14 @@ import ../hand
 import ../session { Pace }
 import ../starting
 
+live current_advice = advice.for_network(session.network)
+
 pub view Title() {
   <header class="title">
     <h1>"Handed Across the Sky"</h1>
-    <p>"Cameras photograph the sunset, and hand it down to the ground one tile at a time."</p>
+    <p class="tagline">"Cameras photograph the sunset, and hand it down to the ground one tile at a time."</p>
     <Tally/>
-    <p class="advice" role="status">{advice.for_network(session.network) else ""}</p>
+    <p class="advice" role="status">{@current_advice else ""}</p>
   </header>
 }
 
@@ -31,7 +33,7 @@ view Tally() {
 
 pub view Controls() {
   <section class="controls" aria-label="Controls">
-    <p class="hint">
+    <p class="hint" class.under-advice={@current_advice is not none}>
       <b>"Drag"</b>
       " a satellite, an orbit or a station."
       <br/>
