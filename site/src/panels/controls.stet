@@ -13,7 +13,9 @@ live current_advice = advice.for_network(session.network)
 pub view Title() {
   <header class="title">
     <h1>"Handed Across the Sky"</h1>
-    <p class="tagline">"Cameras photograph the sunset, and hand it down to the ground one tile at a time."</p>
+    <p class="tagline">
+      "Cameras photograph the sunset, and hand it down to the ground one tile at a time."
+    </p>
     <Tally/>
     <p class="advice" role="status">{@current_advice else ""}</p>
   </header>
