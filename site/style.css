@@ -9,7 +9,7 @@ main { position: relative; display: grid; grid-template-columns: 100%; backgroun
 canvas { display: block; }
 #sky { width: 100%; height: min(100vw, 100dvh); touch-action: pan-y; }
 .title, .forecast, .controls, .inspector { padding: 16px; }
-.no-gpu { position: absolute; grid-row: 2; inset: 72px 0 auto; width: fit-content; margin: auto; }
+.no-gpu { position: absolute; grid-row: 2; inset: 72px 0 auto; width: fit-content; margin: auto; pointer-events: none; }
 
 .title h1 { margin: 0; font: italic 500 28px/1.1 Georgia, "Times New Roman", serif; letter-spacing: 0; color: #ffe2b8; }
 .title p { margin: 8px 0 0; color: #d5d3e6; }

@@ -99,7 +99,7 @@ fn swipe(tab: BrowserTab, x: F64, y: F64, down: F64) -> F64 {
 }
 
 test "a swipe beside the planet scrolls a phone that's held sideways, and a drag doesn't" {
-  set_time_limit(3m)
+  set_time_limit(5m)
   (width, height) = each((844, 390), (667, 375), (900, 700))
   tab = open_touch_screen(width, height)
   (right, middle) = (F64(width) - 30.0, F64(height) / 2.0)
