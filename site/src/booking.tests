@@ -6,13 +6,14 @@ import ./fleet { Node, is_station }
 import ./network { Network }
 import ./orbits { Beat, Orbit, degree }
 import ./sky { Sky }
+import ./testing/worlds { halo, harbor, iris, meadow, swift, tern, vesper }
 import ./tiles { Tile }
 import ./world { World }
 
 const beats_in_a_minute = 150
-const cameras: List<Node> = [0, 1, 2]
-const relays: List<Node> = [8, 9]
-const stations: List<Node> = [26, 27]
+const cameras: List<Node> = [iris, vesper, halo]
+const relays: List<Node> = [swift, tern]
+const stations: List<Node> = [harbor, meadow]
 const nodes = cameras + relays + stations
 
 // Where each of the other tiles is as a beat begins, and where it is as the beat ends.

@@ -1,11 +1,10 @@
 import ./constellations { Constellation }
 import ./orbits { degree, moments_per_beat }
-
-const harbor = 26
+import ./testing/worlds { fresh, harbor }
 
 fn busy_loom() -> World {
-  var world = World(Constellation.loom.sky())
-  world.pass(40 * moments_per_beat + 500)
+  var world = fresh(:loom)
+  world.pass(500)
   world
 }
 

@@ -2,23 +2,7 @@ import random
 import ./builder
 import ./constellations { Constellation }
 import ./orbits { Orbit, degree }
-
-const iris = 0
-const vesper = 1
-const swift = 8
-const tern = 9
-const kite = 13
-const harbor = 26
-
-// A world at the start of beat 40, as the page opens it.
-pub fn fresh(constellation: Constellation) -> World {
-  var world = World(constellation.sky())
-  world.pass(40 * moments_per_beat)
-  world
-}
-
-// The tiles, their average trip in tenths of a second, and the missed shots.
-pub fn figures(day: Day) -> (Int, Int?, Int) { (day.landed(), day.trip_tenths(), day.missed()) }
+import ./testing/worlds { fresh, harbor, iris, kite, meadow, swift, tern, totals, vesper }
 
 fn named(day: Day) -> (Text?, Text?) {
   (day.fullest().map(fleet.name), day.idlest().map(fleet.name))
@@ -26,7 +10,7 @@ fn named(day: Day) -> (Text?, Text?) {
 
 test "Loom's first day" {
   day = Day(fresh(:loom))
-  expect figures(day) == (771, 38, 179)
+  expect totals(day) == (771, 38, 179)
   expect day.bars == [50, 46, 48, 50, 46, 58, 63, 67, 53, 53, 47, 48, 51, 47, 44]
   expect named(day) == ("Swift", "Kite")
   expect day.work[swift].full_beats == 74 and day.work[tern].full_beats == 74
@@ -39,14 +23,14 @@ test "Loom's second day" {
   var world = fresh(:loom)
   world.pass(375 * moments_per_beat)
   day = Day(world)
-  expect figures(day) == (780, 37, 165) and named(day) == ("Merlin", "Heron")
+  expect totals(day) == (780, 37, 165) and named(day) == ("Merlin", "Heron")
 }
 
 test "the other constellations' first days" {
-  expect figures(Day(fresh(:necklace))) == (932, 20, 10)
-  expect figures(Day(fresh(:ferries))) == (254, 82, 385)
+  expect totals(Day(fresh(:necklace))) == (932, 20, 10)
+  expect totals(Day(fresh(:ferries))) == (254, 82, 385)
   bare = Day(fresh(:bare))
-  expect figures(bare) == (80, 187, 230) and named(bare) == ("Vesper", "Iris")
+  expect totals(bare) == (80, 187, 230) and named(bare) == ("Vesper", "Iris")
   expect bare.work[iris].handed_on == 40 and bare.work[vesper].handed_on == 40
 }
 
@@ -54,13 +38,13 @@ test "a satellite that's retiring isn't named" {
   var world = fresh(:loom)
   builder.retire(edit world, tern)
   day = Day(world)
-  expect figures(day) == (696, 40, 252) and named(day) == ("Wren", "Merlin")
+  expect totals(day) == (696, 40, 252) and named(day) == ("Wren", "Merlin")
 }
 
 test "with no station there's no average trip" {
   var world = fresh(:loom)
   builder.retire(edit world, harbor)
-  expect figures(Day(world)) == (0, none, 909)
+  expect totals(Day(world)) == (0, none, 909)
 }
 
 test "there's no fullest if none is ever full, and neither if none counts" {
@@ -107,7 +91,7 @@ test "the tally goes up from 65 by just the tiles that were forecast" {
 }
 
 // Plays a world for a day in frames of uneven lengths, and writes down what happened from the
-// album and the ticket's own figures.
+// album. It knows README.md's figures for itself.
 fn lived(take world: World, edit dice: random.Rng) -> Day {
   var day = Day { sky: world.network.sky, eve: world.network.now }
   for beat in day.eve + 1..=day.eve + 375 {
@@ -148,7 +132,7 @@ fn some_world(edit dice: random.Rng) -> World {
   var world = World(Constellation.all[dice.below(4)].sky())
   for _ in 0..4 {
     world.pass(dice.below(60_000))
-    node = [iris, vesper, swift, tern, harbor, harbor + 1][dice.below(6)]
+    node = [iris, vesper, swift, tern, harbor, meadow][dice.below(6)]
     if dice.below(3) == 0 {
       builder.retire(edit world, node)
     } else {

@@ -2,6 +2,7 @@ import test_tabs { css }
 import ./constellations { Constellation }
 import ./fleet
 import ./probe { Probe, place_at }
+import ./testing/worlds { fresh }
 
 with test_tabs
 
@@ -47,7 +48,7 @@ test "the keys reach every tile that a tap can, row by row, and go round at the 
   tab = test_tabs.open_tab("/")
   constellation = each(Constellation.all)
   tab.click(constellation.label)
-  names = session.started(constellation).album.journeys
+  names = fresh(constellation).album.journeys
     .sorted_by(journey => (journey.cell.row, journey.cell.column))
     .map(journey => "Tile {journey.tile + 1}")
   for (key, expected) in [("t", names + [names[0]]), ("shift+t", names.reversed())] {

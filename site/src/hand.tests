@@ -3,6 +3,7 @@ import vectors
 import ./builder
 import ./orbits
 import ./probe { Probe, polar }
+import ./testing/worlds { harbor, swift }
 
 with test_tabs
 
@@ -21,7 +22,7 @@ test "a tap on the planet builds a station, and a tap in the sky launches a rela
 test "a satellite stays under the pointer while it's held, and flies on when it's let go" {
   set_time_limit(2m)
   probe = Probe()
-  probe.drag(probe.place(8), polar(2.05, 180.0))
+  probe.drag(probe.place(swift), polar(2.05, 180.0))
   wait(1s)
   probe.draw()
   expect probe.has_relay(polar(2.05, 180.0))
@@ -56,7 +57,7 @@ fn next_contacts(probe: Probe) -> List<Text> {
 test "a satellite that's dragged across another ring still goes its own way" {
   set_time_limit(2m)
   probe = Probe()
-  probe.drag(probe.place(8), polar(1.767, 180.0))
+  probe.drag(probe.place(swift), polar(1.767, 180.0))
   wait(100ms)
   probe.point(polar(2.05, 180.0))
   probe.tab.pointer_up()
@@ -99,7 +100,7 @@ test "what a drag does depends on where it ends, and not on the way that it took
   probe.tab.click("Pause")
 
   // There's a satellite that goes each way, an orbit and a station.
-  held = [probe.place(8), probe.place(12), polar(1.283, 350.0), probe.place(26)][each(0..4)]
+  held = [probe.place(swift), probe.place(12), polar(1.283, 350.0), probe.place(harbor)][each(0..4)]
   for end in [1.767, 2.05] {
     drag_through(probe, held, [end])
     direct = next_contacts(probe)
@@ -113,7 +114,7 @@ test "what a drag does depends on where it ends, and not on the way that it took
 test "a satellite that's let go on a ring goes the ring's way" {
   set_time_limit(2m)
   probe = Probe()
-  probe.drag(probe.place(8), polar(1.79, 180.0))
+  probe.drag(probe.place(swift), polar(1.79, 180.0))
   wait(100ms)
   probe.tab.pointer_up()
   probe.point(polar(3.0, 0.0))
@@ -127,9 +128,9 @@ test "a satellite that's let go on a ring goes the ring's way" {
 test "a station slides along the ground, however high it's dragged" {
   set_time_limit(2m)
   probe = Probe()
-  probe.drag(probe.place(26), polar(2.0, 0.0))
+  probe.drag(probe.place(harbor), polar(2.0, 0.0))
   probe.draw()
-  expect probe.has_station(polar(1.075, 0.0)) and not probe.has_station(probe.place(26))
+  expect probe.has_station(polar(1.075, 0.0)) and not probe.has_station(probe.place(harbor))
 }
 
 test "a beam that's cut breaks up, and its tile goes back to waiting" {
@@ -139,10 +140,10 @@ test "a beam that's cut breaks up, and its tile goes back to waiting" {
   expect probe.tab.texts(css(".tally dd")) == ["11", "18", "65"]
 
   // Three beams end at the station, and one of them is from Ember.
-  probe.drag(probe.place(26), polar(1.0, 270.0))
+  probe.drag(probe.place(harbor), polar(1.0, 270.0))
   probe.draw()
   expect probe.tab.texts(css(".tally dd")) == ["8", "21", "65"]
-  (from, to) = (probe.place(3), probe.place(26))
+  (from, to) = (probe.place(3), probe.place(harbor))
   dash = probe.brightest(from.mix(to, 0.41))
   expect dash > 500 and dash > probe.brightest(from.mix(to, 0.473)) + 100
 }
@@ -160,7 +161,7 @@ test "tiles trade their routes as soon as nothing is held, even while the world 
 
   // A drag that starts on the bare ground holds nothing.
   ending = each(Ending.all)
-  from = if ending == :arrow_key { polar(0.5, 0.0) } else { probe.place(26) }
+  from = if ending == :arrow_key { polar(0.5, 0.0) } else { probe.place(harbor) }
   (start, end) = (probe.pixel(from), probe.pixel(from.rotate(polar(1.0, -5.0))))
   probe.tab.finger_down(css("#sky"), start.x, start.y)
   probe.tab.finger_move(css("#sky"), start.x + 40.0, start.y + 40.0)
@@ -179,7 +180,7 @@ test "tiles trade their routes as soon as nothing is held, even while the world 
   expect probe.tab.texts(css(".outcome")) == ["lands in 2.0 s"]
 
   // Harbor's timetable has a mark for each tile, in the beat before it lands.
-  builder.nudge(edit probe.twin, 26, 0, -5 * orbits.degree)
+  builder.nudge(edit probe.twin, harbor, 0, -5 * orbits.degree)
   for ahead in 0..12 {
     expect probe.tab.count(css(".booked[x='{ahead}']"))
       == probe.twin.network.tiles.count(tile => tile.ends() == 144 + ahead)
@@ -189,7 +190,7 @@ test "tiles trade their routes as soon as nothing is held, even while the world 
 test "a finger drags a satellite, and a second finger doesn't disturb it" {
   set_time_limit(2m)
   probe = Probe()
-  (start, end) = (probe.pixel(probe.place(8)), probe.pixel(polar(2.05, 180.0)))
+  (start, end) = (probe.pixel(probe.place(swift)), probe.pixel(polar(2.05, 180.0)))
   other = probe.pixel(polar(0.6, 0.0))
   probe.tab.finger_down(css("#sky"), start.x, start.y)
   probe.tab.finger_move(css("#sky"), end.x, end.y)

@@ -1,12 +1,7 @@
 import ./builder
-import ./day { fresh }
 import ./fleet { Role }
 import ./orbits { Angle, OrbitRadius, degree, moments_per_beat }
-
-const swift = 8
-const tern = 9
-const ibis = 17
-const harbor = 26
+import ./testing/worlds { fresh, harbor, ibis, swift, tern }
 
 // A world and its history, which hears of each change as it does on the page.
 data Bench { world: World, history: History = History() }

@@ -3,7 +3,7 @@ import test_tabs { BrowserTab, becomes_true, css, open_blank_tab, open_tab, wait
 import vectors { vec2 }
 import ./panels/forecast { figures }
 import ./probe { Probe, open_touch_screen }
-import ./session
+import ./testing/worlds { fresh }
 
 with test_tabs
 
@@ -117,7 +117,7 @@ test "a swipe beside the planet scrolls a phone that's held sideways, and a drag
 
   scroll_to(tab, sky, 0.0)
   expect tab.bounding_box(sky).height == F64(height)
-  probe = Probe { tab, twin: session.started(:loom), sky_size: vec2(F64(width), F64(height)) }
+  probe = Probe { tab, twin: fresh(:loom), sky_size: vec2(F64(width), F64(height)) }
   iris = probe.pixel(probe.place(0))
   expect swipe(tab, iris.x, iris.y, 60.0) == 0.0
   expect tab.texts(css(".inspector h2")) == ["Iris"] and not tab.is_disabled("Undo")

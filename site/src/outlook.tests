@@ -1,9 +1,7 @@
 import tasks
 import ./builder
-import ./day { figures, fresh }
 import ./orbits { degree }
-
-const harbor = 26
+import ./testing/worlds { fresh, harbor, totals }
 
 // Makes a change that takes no time.
 fn change(edit outlook: Outlook, edit world: World, step: fn(edit World)) {
@@ -15,7 +13,7 @@ fn change(edit outlook: Outlook, edit world: World, step: fn(edit World)) {
 // The figures of the forecast that's due, and of the day that it's compared with.
 fn compared(outlook: Outlook) -> List<(Int, Int?, Int)> {
   unchanged = outlook.unchanged else panic("there's nothing to compare with")
-  [figures(Day(outlook.start)), figures(Day(left_until(unchanged, outlook.start.network.now)))]
+  [totals(Day(outlook.start)), totals(Day(left_until(unchanged, outlook.start.network.now)))]
 }
 
 test "a change is part of the last if it begins less than two seconds after that ended" {

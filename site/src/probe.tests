@@ -4,7 +4,7 @@ import vectors { Vec2, vec2 }
 import ./album
 import ./fleet { Node }
 import ./orbits { Instant, Orbit }
-import ./session
+import ./testing/worlds { fresh }
 import ./world { World }
 
 // The page, and a twin of its world that says what the page should be showing.
@@ -20,7 +20,7 @@ pub fn Probe.new(width: Int = 1200, height: Int = 700) -> Probe {
   tab.visit("/")
   tab.set_gpu_drawing(false)
   box = tab.bounding_box(css("#sky"))
-  Probe { tab, twin: session.started(:loom), sky_size: vec2(box.width, box.height) }
+  Probe { tab, twin: fresh(:loom), sky_size: vec2(box.width, box.height) }
 }
 
 pub fn Probe.play(edit self, frames: Size) {

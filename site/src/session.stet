@@ -37,7 +37,7 @@ pub live selected = if @chosen is some(node) and @world.network.sky.has(node) {
   none
 }
 
-pub fn started(constellation: Constellation) -> World {
+fn started(constellation: Constellation) -> World {
   var fresh = World(constellation.sky())
   fresh.pass(head_start_beats * moments_per_beat)
   fresh

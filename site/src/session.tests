@@ -3,6 +3,7 @@ import test_tabs { BrowserTab, becomes_true, css, open_tab, wait }
 import ./builder
 import ./panels/forecast { differences, figures, fresh_loom, settle }
 import ./probe { Probe, polar }
+import ./testing/worlds { harbor, meadow, swift }
 
 with test_tabs
 
@@ -111,9 +112,6 @@ test "a key that's held down undoes only once" {
 
 // ## In a sky that moves
 
-const swift = 8
-const harbor = 26
-
 fn paused_loom() -> Probe {
   probe = Probe()
   probe.tab.click("Pause")
@@ -148,7 +146,7 @@ test "what landed at a station stays landed when the station is taken away" {
   // A tile that has only just landed is still growing.
   probe.draw()
   at_meadow = probe.twin.album.journeys.filter(
-    journey => journey.hops.last()?.to == harbor + 1 and (journey.landed else 100) < 98
+    journey => journey.hops.last()?.to == meadow and (journey.landed else 100) < 98
   )
   expect at_meadow.size > 20
   for journey in at_meadow {

@@ -3,6 +3,7 @@ import test_tabs { BrowserTab, css, wait }
 import ./builder
 import ./panels/forecast { figures, fresh_loom, settle }
 import ./probe { Probe, open_touch_screen, polar }
+import ./testing/worlds { swift }
 
 with test_tabs
 
@@ -74,7 +75,7 @@ test "while it asks, time goes on, and no key or tap changes the sky" {
 fn asked_during_a_drag() -> Probe {
   probe = Probe()
   probe.tab.click("Pause")
-  probe.drag(probe.place(8), polar(2.05, 180.0))
+  probe.drag(probe.place(swift), polar(2.05, 180.0))
   wait(100ms)
   probe.tab.press_in("Ferries", "space")
   expect is_asking(probe.tab)

@@ -1,35 +1,30 @@
-import ./orbits { Orbit, degree, moments_per_beat }
+import ./orbits { Orbit, degree }
 import ./sky { Sky }
-
-const camera = 0
-const ferry = 8
-const station = 26
+import ./testing/worlds { circling, harbor, iris, run_for, swift }
 
 // This is the ride that routing.tests works out, turned so that the camera is at dusk. Its first
-// tile is taken in beat 1, boards the ferry in beat 2 and leaves it in beat 35.
+// tile is taken in beat 1, boards Swift in beat 2 and leaves it in beat 35.
 fn ferry_ride(beats: Size) -> World {
   var sky = Sky()
-  sky.place(camera, Orbit.circling(14_000, 270 * degree, 0, true))
-  sky.place(ferry, Orbit.circling(7500, 270 * degree, 0, true))
-  sky.place(station, Orbit.grounded(90 * degree, 0))
-  var world = World(sky)
-  world.pass(beats * moments_per_beat)
-  world
+  sky.place(iris, circling(14_000, 270))
+  sky.place(swift, circling(7500, 270))
+  sky.place(harbor, Orbit.grounded(90 * degree, 0))
+  run_for(sky, beats)
 }
 
 test "a story is the same before, during and after the journey, but for who has the tile" {
   for (beat, holder) in [
-    (1, camera),
-    (2, camera),
-    (3, ferry),
-    (35, ferry),
-    (36, station),
-    (50, station),
+    (1, iris),
+    (2, iris),
+    (3, swift),
+    (35, swift),
+    (36, harbor),
+    (50, harbor),
   ] {
     story = of(ferry_ride(beat), 0) else panic("the first tile hasn't been taken")
     stays = story.stays(beat)
     expect story.lands == 36
-    expect stays.map(stay => (stay.node, stay.wait)) == [(camera, 0), (ferry, 32), (station, 0)]
+    expect stays.map(stay => (stay.node, stay.wait)) == [(iris, 0), (swift, 32), (harbor, 0)]
     expect stays.filter(stay => stay.is_current).map(stay => stay.node) == [holder]
   }
 }

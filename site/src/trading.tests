@@ -6,14 +6,8 @@ import ./constellations { Constellation }
 import ./fleet { Node }
 import ./orbits { Orbit, OrbitRadius, degree, moments_per_beat }
 import ./sky { Sky }
+import ./testing/worlds { circling, harbor, iris, petrel, run_for, swift, tern, vesper }
 import ./world { World }
-
-const iris = 0
-const vesper = 1
-const swift = 8
-const tern = 9
-const petrel = 10
-const harbor = 26
 
 // A satellite has a height, an angle in degrees, and whether it goes clockwise.
 type Satellite = (Node, OrbitRadius, Int, Bool)
@@ -21,17 +15,11 @@ type Satellite = (Node, OrbitRadius, Int, Bool)
 fn sky_of(satellites: [Satellite], harbor_degrees: Int) -> Sky {
   var sky = Sky()
   for (node, radius, degrees, is_clockwise) in satellites {
-    sky.place(node, Orbit.circling(radius, degrees * degree, 0, is_clockwise))
+    sky.place(node, circling(radius, degrees, is_clockwise: is_clockwise))
   }
 
   sky.place(harbor, Orbit.grounded(harbor_degrees * degree, 0))
   sky
-}
-
-fn run_for(sky: Sky, beats: Size) -> World {
-  var world = World(sky)
-  world.pass(beats * moments_per_beat)
-  world
 }
 
 // The beat in which a tile is booked to land. Tiles are numbered from 1, as in the caption.

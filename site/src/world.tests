@@ -1,20 +1,15 @@
 import random
 import ./constellations { Constellation }
-
-fn run_for(constellation: Constellation, beats: Size) -> World {
-  var world = World(constellation.sky())
-  world.pass(beats * moments_per_beat)
-  world
-}
+import ./testing/worlds { circling, harbor, run_for }
 
 test "every constellation gets tiles down" {
   for constellation in Constellation.all {
-    expect run_for(constellation, 200).album.landed_count() > 0
+    expect run_for(constellation.sky(), 200).album.landed_count() > 0
   }
 }
 
 test "the loom is never still, and finishes a panorama within a minute and a half" {
-  var world = run_for(:loom, 1)
+  var world = run_for(Constellation.loom.sky(), 1)
   for _ in 0..225 {
     world.pass(moments_per_beat)
     expect not world.hops().is_empty()
@@ -24,7 +19,7 @@ test "the loom is never still, and finishes a panorama within a minute and a hal
 }
 
 test "some tiles hop many times, and some wait aboard" {
-  world = run_for(:loom, 100)
+  world = run_for(Constellation.loom.sky(), 100)
   expect world.album.journeys.any(journey => journey.hops.size >= 5)
   expect world.album.journeys.any(
     journey => (journey.landed else 0) - journey.taken > journey.hops.size + 5
@@ -32,7 +27,7 @@ test "some tiles hop many times, and some wait aboard" {
 }
 
 test "a tile is taken by a camera at dusk, and is handed along an unbroken chain to a station" {
-  world = run_for(:ferries, 300)
+  world = run_for(Constellation.ferries.sky(), 300)
   for journey in world.album.journeys {
     orbit = world.network.sky.orbit(journey.camera) else panic("the camera has gone")
     expect fleet.role(journey.camera) == :camera
@@ -49,7 +44,7 @@ test "a tile is taken by a camera at dusk, and is handed along an unbroken chain
 }
 
 test "a tile lands in the very beat that it was booked for" {
-  var world = run_for(:loom, 30)
+  var world = run_for(Constellation.loom.sky(), 30)
   promised = world.network.tiles.map(tile => (tile.id, tile.ends()))
   expect promised.size > 10
   world.pass(100 * moments_per_beat)
@@ -59,16 +54,10 @@ test "a tile lands in the very beat that it was booked for" {
 test "the frame rate makes no difference" {
   var smooth = World(Constellation.loom.sky())
   for _ in 0..500 { smooth.pass(40) }
-  expect smooth == run_for(:loom, 20)
+  expect smooth == run_for(Constellation.loom.sky(), 20)
 }
 
 // ## Booking
-
-const station = 26
-
-fn circling(radius: orbits.OrbitRadius, degrees: Int) -> Orbit {
-  Orbit.circling(radius, degrees * degree, 0, true)
-}
 
 fn move(edit world: World, node: Node, orbit: Orbit) {
   var sky = copy world.network.sky
@@ -81,13 +70,12 @@ test "a tile is booked through a relay that's full of younger tiles, once those 
   sky.place(0, circling(15_000, 300))
   sky.place(1, circling(15_000, 230))
   sky.place(8, circling(7500, 180))
-  sky.place(station, Orbit.grounded(270 * degree, 0))
-  var world = World(sky)
-  world.pass(10 * moments_per_beat)
+  sky.place(harbor, Orbit.grounded(270 * degree, 0))
+  var world = run_for(sky, 10)
   before = world.network.tiles.filter(tile => tile.has_route()).map(tile => tile.id)
 
   // A nudge is too small to close any route, though it cancels every booking.
-  move(edit world, station, Orbit.grounded(270 * degree + 1, 0))
+  move(edit world, harbor, Orbit.grounded(270 * degree + 1, 0))
   expect world.network.tiles.filter(tile => tile.has_route()).map(tile => tile.id) == before
 }
 
@@ -95,11 +83,9 @@ test "a tile is booked through a relay that's full of younger tiles, once those 
 // station. So every search is long, and has every satellite to try.
 fn crowded() -> World {
   var sky = Sky()
-  for node in 0..station { sky.place(node, circling(15_000, 240 + node * 2)) }
-  sky.place(station, Orbit.grounded(90 * degree, 0))
-  var world = World(sky)
-  world.pass(8 * moments_per_beat)
-  world
+  for node in 0..harbor { sky.place(node, circling(15_000, 240 + node * 2)) }
+  sky.place(harbor, Orbit.grounded(90 * degree, 0))
+  run_for(sky, 8)
 }
 
 // The time limit is what this tests.
@@ -108,7 +94,7 @@ test "a drag in the most crowded sky doesn't take seconds for each frame" {
   var world = crowded()
   world.hold()
   for frame in 0..10 {
-    move(edit world, station, Orbit.grounded((89 - frame) * degree, 0))
+    move(edit world, harbor, Orbit.grounded((89 - frame) * degree, 0))
     expect world.network.tiles.count(tile => tile.has_route()) >= 64
   }
 }
@@ -119,16 +105,15 @@ test "a drag of any satellite is quick, wherever the fleet is bunched" {
   for _ in 0..12 {
     var sky = Sky()
     (depth, width) = (1 + dice.below(4000), 1 + dice.below(70))
-    for node in 0..station {
+    for node in 0..harbor {
       sky.place(node, circling(15_000 - dice.below(depth), 235 + dice.below(width)))
     }
 
-    sky.place(station, Orbit.grounded(dice.below(180) * degree, 0))
-    var world = World(sky)
-    world.pass(8 * moments_per_beat)
+    sky.place(harbor, Orbit.grounded(dice.below(180) * degree, 0))
+    var world = run_for(sky, 8)
     world.hold()
     for _ in 0..3 {
-      move(edit world, dice.below(station), circling(15_000, 235 + dice.below(70)))
+      move(edit world, dice.below(harbor), circling(15_000, 235 + dice.below(70)))
     }
 
     expect world.network.tiles.size >= 64

@@ -1,15 +1,12 @@
 import test_tabs { css }
 import ../builder
 import ../constellations { Constellation }
-import ../day { fresh }
 import ../fleet { Node }
 import ../history { History }
 import ../orbits { Angle, Instant, Orbit, OrbitRadius, degree, moments_per_beat }
 import ../probe { Probe, polar }
+import ../testing/worlds { fresh, harbor, iris }
 import ./geometry
-
-const iris = 0
-const harbor = 26
 
 fn trail_of(world: World, tile: Size) -> Lights {
   var lights = Lights()

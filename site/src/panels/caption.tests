@@ -1,6 +1,7 @@
 import test_tabs { BoundingBox, css, wait }
 import ../constellations { Constellation }
 import ../probe { Probe }
+import ../testing/worlds { fresh }
 
 with test_tabs
 
@@ -126,7 +127,7 @@ test "in any window, a route keeps its ends and its holder, and the pictures sta
   var probe = Probe()
   constellation = each(Constellation.loom, Constellation.necklace)
   for button in ["Pause", constellation.label] { probe.tab.click(button) }
-  probe.twin = session.started(constellation)
+  probe.twin = fresh(constellation)
   stories = probe.twin.album.journeys
     .filter_map(journey => story.of(probe.twin, journey.tile))
     .sorted_by(told => (told.hops.size, told.tile))

@@ -1,7 +1,8 @@
 import test_tabs { BrowserTab, css, open_blank_tab, open_tab, wait }
 import ../builder
-import ../day { Day, fresh }
+import ../day { Day }
 import ../probe { Probe }
+import ../testing/worlds { fresh }
 
 with test_tabs
 

@@ -1,5 +1,6 @@
 import test_tabs { css, wait }
 import ../probe { Probe, polar }
+import ../testing/worlds { fresh }
 
 with test_tabs
 
@@ -51,7 +52,7 @@ test "a beat ends on time at every pace, whatever the screen's rate" {
   // This many beats take 1.6 seconds.
   for (pace, beats) in [("Slow", 1), ("Steady", 4), ("Fast", 12)] {
     for button in ["Loom", pace, "Play"] { probe.tab.click(button) }
-    probe.twin = session.started(:loom)
+    probe.twin = fresh(:loom)
     wait(1570ms)
     probe.twin.pass(beats * 1000 - 1)
     expect tally(probe) == expected_tally(probe)
@@ -67,7 +68,7 @@ test "another constellation starts a new world" {
   set_time_limit(2m)
   var probe = Probe()
   probe.tab.click("Necklace")
-  probe.twin = session.started(:necklace)
+  probe.twin = fresh(:necklace)
   probe.play(1)
   expect tally(probe) == expected_tally(probe)
   expect probe.has_relay(probe.place(19))

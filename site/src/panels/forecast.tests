@@ -2,6 +2,7 @@ import test_tabs { BrowserTab, css, open_tab, wait }
 import ../day { Day }
 import ../outlook { left_until }
 import ../probe { Probe, polar }
+import ../testing/worlds { harbor, swift }
 
 with test_tabs
 
@@ -128,7 +129,7 @@ test "a whole drag is one change, however long it takes" {
   set_time_limit(2m)
   probe = Probe()
   probe.tab.click("Pause")
-  probe.drag(probe.place(26), polar(1.0, 270.0))
+  probe.drag(probe.place(harbor), polar(1.0, 270.0))
   wait(2500ms)
   probe.point(polar(1.0, 240.0))
   probe.tab.pointer_up()
@@ -142,7 +143,7 @@ test "a drag that outlasts a day is still judged against the world that was neve
   probe = Probe()
   for button in ["Pause", "Fast"] { probe.tab.click(button) }
   probe.tab.set_frame_rate(4)
-  probe.drag(probe.place(26), polar(1.0, 270.0))
+  probe.drag(probe.place(harbor), polar(1.0, 270.0))
   wait(500ms)
 
   // This is 390 beats.
@@ -182,7 +183,7 @@ test "there are no figures during a drag, and the sky keeps moving" {
   probe.tab.pointer_up()
   expect figures(probe.tab) == ["771", "3.8 s", "179"]
 
-  probe.drag(probe.place(8), polar(2.05, 180.0))
+  probe.drag(probe.place(swift), polar(2.05, 180.0))
   landed = probe.tab.texts(css(".tally dd"))[2]
   wait(1s)
   expect figures(probe.tab) == no_figures and notice(probe.tab) == "Waits until you let go"

@@ -1,10 +1,11 @@
 import test_tabs { css, open_tab }
+import ../testing/worlds { fresh }
 
 with test_tabs
 
 test "the station's timetable shows its contacts, and the tiles that are booked on them" {
   tab = open_tab("/")
-  network = session.started(:loom).network
+  network = fresh(:loom).network
   expect tab.texts(css(".inspector hgroup > *")) == ["Harbor", "Ground station, 150 s a day"]
   expect tab.count(css(".tracks .track")) == 15
   expect tab.count(css(".booked")) == network.tiles.count(tile => tile.ends() <= 40 + 50)
