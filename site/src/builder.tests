@@ -1,5 +1,6 @@
 import ./constellations { Constellation }
 import ./orbits { degree, moments_per_beat }
+import ./testing/acts { Act }
 import ./testing/worlds { fresh, harbor }
 
 fn busy_loom() -> World {
@@ -189,32 +190,16 @@ test "a step up or down goes that way, and does nothing at the limit" (cameras: 
 
 // ## Any changes at all
 
-type Meddling =
-  | wait(u8)
-  | add(Role, OrbitRadius, Angle)
-  | drag(Node, OrbitRadius, Angle)
-  | reverse(Node)
-  | retire(Node)
-
-fn meddle(edit world: World, meddling: Meddling) {
-  match meddling {
-    :wait(time) => world.pass(Int(time) * 20)
-    :add(role, radius, angle) => _ = add(edit world, role, radius, angle)
-    :drag(node, radius, angle) => put(edit world, node, radius, angle)
-    :reverse(node) => reverse_ring(edit world, node)
-    :retire(node) => retire(edit world, node)
-  }
-}
-
+// Each step is an act, the node that it's aimed at, and any more time that passes after it.
 test "whatever a person does, the album's story of each tile is the network's" (
-  steps: [Meddling; 12],
+  steps: [(Act, Node, u8?); 12],
 ) {
   set_time_limit(2m)
   var world = World(Constellation.necklace.sky())
   world.pass(4 * moments_per_beat)
-  for step in steps {
-    meddle(edit world, step)
-    world.pass(700)
+  for (act, node, wait) in steps {
+    _ = act.perform(edit world, node)
+    world.pass(700 + Int(wait else 0) * 20)
     expect world.album.journeys.size == world.network.taken
     for journey in world.album.journeys {
       holder = journey.hops.last()?.to else journey.camera

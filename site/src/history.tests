@@ -1,6 +1,6 @@
 import ./builder
-import ./fleet { Role }
-import ./orbits { Angle, OrbitRadius, degree, moments_per_beat }
+import ./orbits { degree, moments_per_beat }
+import ./testing/acts { Act, node_at }
 import ./testing/worlds { fresh, harbor, ibis, swift, tern }
 
 // A world and its history, which hears of each change as it does on the page.
@@ -132,9 +132,8 @@ test "a launch that's retired in the same change is passed over, even if it has 
 
 // ## Any changes at all
 
-// A satellite or a station is chosen by its place among those that are there.
-type Act = add(Role, OrbitRadius, Angle) | drag(u8, OrbitRadius, Angle) | reverse(u8) | retire(u8)
-type Step = act(Act) | sequel(Act) | wait(u8) | undo
+// An act is aimed at the node that has this place in the sky.
+type Step = act(Act, u8) | sequel(Act, u8) | wait(u8) | undo
 
 // The model tells apart the bearers of one name, by giving each a serial number.
 data Census { sky: Sky, serials: [Int; node_count] = [0; node_count] }
@@ -153,17 +152,10 @@ fn has_changed(before: Census, after: Census) -> Bool {
   })
 }
 
-fn perform(edit bench: Bench, edit census: Census, act: Act, is_sequel: Bool) {
-  nodes = bench.sky().placed().map(((node, _)) => node)
+fn perform(edit bench: Bench, edit census: Census, act: Act, place: u8, is_sequel: Bool) {
+  aim = node_at(bench.sky(), place)
   var added: Node? = none
-  bench.change(is_sequel: is_sequel, (edit it) => match act {
-    :add(role, radius, angle) => added = builder.add(edit it, role, radius, angle)
-    _ if nodes.is_empty() => {}
-    :drag(place, radius, angle) => builder.put(edit it, nodes[place % nodes.size], radius, angle)
-    :reverse(place) => builder.reverse_ring(edit it, nodes[place % nodes.size])
-    :retire(place) => builder.retire(edit it, nodes[place % nodes.size])
-  })
-
+  bench.change((edit it) => added = act.perform(edit it, aim), is_sequel: is_sequel)
   census.sky = bench.sky()
   if added is some(node) {
     bench.history.note_added(node)
@@ -191,7 +183,7 @@ fn check_undo(edit bench: Bench, edit census: Census, before: Census) {
 }
 
 test "undoing agrees with a model that lists every change and knows each satellite" (
-  steps: [Step; 24],
+  steps: [Step; 30],
 ) {
   set_time_limit(2m)
   var bench = Bench { world: fresh(:ferries) }
@@ -201,10 +193,10 @@ test "undoing agrees with a model that lists every change and knows each satelli
   var changes = List<(Census, Census)>()
   for step in steps[..] + List.filled(steps.size, Step.undo) {
     match step {
-      :act(act) | :sequel(act) => {
-        is_sequel = can_join and step is :sequel(_)
+      :act(act, place) | :sequel(act, place) => {
+        is_sequel = can_join and step is :sequel(..)
         before = if is_sequel { changes.remove(changes.size - 1).0 } else { copy census }
-        perform(edit bench, edit census, act, is_sequel)
+        perform(edit bench, edit census, act, place, is_sequel)
         changes.push((before, census))
         can_join = true
       }

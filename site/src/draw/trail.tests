@@ -3,8 +3,9 @@ import ../builder
 import ../constellations { Constellation }
 import ../fleet { Node }
 import ../history { History }
-import ../orbits { Angle, Instant, Orbit, OrbitRadius, degree, moments_per_beat }
+import ../orbits { Instant, Orbit, degree, moments_per_beat }
 import ../probe { Probe, polar }
+import ../testing/acts { Act, node_at }
 import ../testing/worlds { fresh, harbor, iris }
 import ./geometry
 
@@ -154,30 +155,27 @@ fn Watch.check(self) {
 }
 
 type Who = holder | receiver | other(u8)
-type Act = move(OrbitRadius, Angle) | nudge | reverse | retire | grab | let_go | undo
 
 // `to_hop` plays until the tile's next hop, and then for this many frames.
-type Step = act(Who, Act) | play(u8) | to_hop(Tenths)
+type Step = act(Act, Who) | grab(Who) | let_go | undo | play(u8) | to_hop(Tenths)
 type Tenths = Int where 0 <= it < 10
 
-fn Watch.change(edit self, edit history: History, who: Who, act: Act) {
-  nodes = @world.network.sky.placed().map(((node, _)) => node)
-  node = match who {
-    :holder => @holder(0) else return
-    :receiver => @holder(1) else return
-    :other(place) => nodes.get(place % max(nodes.size, 1)) else return
+fn Watch.find(self, who: Who) -> Node? {
+  match who {
+    :holder => @holder(0)
+    :receiver => @holder(1)
+    :other(place) => node_at(@world.network.sky, place)
   }
+}
 
-  if act is :move(..) | :nudge | :reverse | :retire {
-    history.begin_change(@world.network.sky, false)
-  }
-
-  match act {
-    :move(radius, angle) => builder.put(edit @world, node, radius, angle)
-    :nudge => builder.nudge(edit @world, node, 0, 5 * degree)
-    :reverse => builder.reverse_ring(edit @world, node)
-    :retire => builder.retire(edit @world, node)
-    :grab => {
+fn Watch.take_step(edit self, edit history: History, step: Step) {
+  match step {
+    :act(act, who) => {
+      history.begin_change(@world.network.sky, false)
+      if act.perform(edit @world, @find(who)) is some(added) { history.note_added(added) }
+      history.end_change(@world.network.sky)
+    }
+    :grab(who) => if @find(who) is some(node) {
       @world.hold(dragged: [node])
       @dragged = node
     }
@@ -186,36 +184,29 @@ fn Watch.change(edit self, edit history: History, who: Who, act: Act) {
       @dragged = none
     }
     :undo => if not history.is_empty() { history.undo(edit @world) }
-  }
+    :play(frames) => for _ in 0..frames { @play_frame() }
+    :to_hop(frames) => {
+      for _ in 0..400 {
+        if @holder(0) is some(holder) and @holder(1) == holder { @play_frame() }
+      }
 
-  if act is :move(..) | :nudge | :reverse | :retire { history.end_change(@world.network.sky) }
+      for _ in 0..frames { @play_frame() }
+    }
+  }
 }
 
 test "a tile's line shows just where it has been, and no change moves it" (
   tile: Tenths,
-  steps: [Step; 12],
+  steps: [Step; 24],
 ) {
   set_time_limit(2m)
   var watch = Watch { world: World(Constellation.ferries.sky()), tile }
   var history = History()
   while watch.holder(0) is none { watch.play_frame() }
   for step in steps {
-    match step {
-      :act(who, act) => {
-        before = trail_of(watch.world, tile).lines
-        watch.change(edit history, who, act)
-        expect trail_of(watch.world, tile).lines == before
-      }
-      :play(frames) => for _ in 0..frames { watch.play_frame() }
-      :to_hop(frames) => {
-        for _ in 0..400 {
-          if watch.holder(0) is some(holder) and watch.holder(1) == holder { watch.play_frame() }
-        }
-
-        for _ in 0..frames { watch.play_frame() }
-      }
-    }
-
+    before = trail_of(watch.world, tile).lines
+    watch.take_step(edit history, step)
+    expect step is :play(_) | :to_hop(_) or trail_of(watch.world, tile).lines == before
     watch.check()
   }
 }
