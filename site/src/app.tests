@@ -5,8 +5,8 @@ import ./draw/loom
 import ./draw/sunset { Sunset }
 import ./fleet
 import ./network
-import ./probe { Probe, place_at, polar }
 import ./story
+import ./testing/probe { Probe, place_at, polar }
 
 with test_tabs
 

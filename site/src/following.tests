@@ -1,7 +1,7 @@
 import test_tabs { css }
 import ./constellations { Constellation }
 import ./fleet
-import ./probe { Probe, place_at }
+import ./testing/probe { Probe, place_at }
 import ./testing/worlds { fresh }
 
 with test_tabs

@@ -2,7 +2,8 @@ import test_tabs { css, wait }
 import vectors
 import ./builder
 import ./orbits
-import ./probe { Probe, polar }
+import ./testing/probe { Probe, polar }
+import ./testing/tabs { next_contacts, tally }
 import ./testing/worlds { harbor, swift }
 
 with test_tabs
@@ -46,14 +47,6 @@ test "dragging an orbit takes all of its satellites along" {
   }
 }
 
-// When the selected satellite next meets each of the others, which depends on the way that it goes.
-fn next_contacts(probe: Probe) -> List<Text> {
-  List.filled_by(probe.tab.count(css(".tracks .track")), row => {
-    label = probe.tab.attribute(css(".tracks .track:nth-child({row + 1}) svg"), "aria-label")
-    (label else panic("a track has no label")).cut(',').0
-  })
-}
-
 test "a satellite that's dragged across another ring still goes its own way" {
   set_time_limit(2m)
   probe = Probe()
@@ -69,15 +62,14 @@ test "a satellite that's dragged across another ring still goes its own way" {
 
 test "an orbit that's reversed while it's held stays reversed" {
   set_time_limit(2m)
-  probe = Probe()
-  probe.tab.click("Pause")
+  probe = Probe.paused(:loom)
   probe.tab.click("Swift")
   probe.drag(polar(1.283, 350.0), polar(1.5, 350.0))
   wait(100ms)
-  before = next_contacts(probe)
+  before = next_contacts(probe.tab)
   probe.tab.press("r")
   probe.tab.pointer_up()
-  expect next_contacts(probe) != before
+  expect next_contacts(probe.tab) != before
 }
 
 // Starts a paused Loom again, and drags something to each of these heights for a frame.
@@ -96,17 +88,16 @@ fn drag_through(probe: Probe, held: vectors.Vec2<F64>, heights: [F64]) {
 
 test "what a drag does depends on where it ends, and not on the way that it took" {
   set_time_limit(3m)
-  probe = Probe()
-  probe.tab.click("Pause")
+  probe = Probe.paused(:loom)
 
   // There's a satellite that goes each way, an orbit and a station.
   held = [probe.place(swift), probe.place(12), polar(1.283, 350.0), probe.place(harbor)][each(0..4)]
   for end in [1.767, 2.05] {
     drag_through(probe, held, [end])
-    direct = next_contacts(probe)
+    direct = next_contacts(probe.tab)
     for ring in [1.283, 1.767, 2.3] {
       drag_through(probe, held, [ring, end])
-      expect next_contacts(probe) == direct
+      expect next_contacts(probe.tab) == direct
     }
   }
 }
@@ -135,14 +126,13 @@ test "a station slides along the ground, however high it's dragged" {
 
 test "a beam that's cut breaks up, and its tile goes back to waiting" {
   set_time_limit(2m)
-  probe = Probe()
-  probe.tab.click("Pause")
-  expect probe.tab.texts(css(".tally dd")) == ["11", "18", "65"]
+  probe = Probe.paused(:loom)
+  expect tally(probe.tab) == ["11", "18", "65"]
 
   // Three beams end at the station, and one of them is from Ember.
   probe.drag(probe.place(harbor), polar(1.0, 270.0))
   probe.draw()
-  expect probe.tab.texts(css(".tally dd")) == ["8", "21", "65"]
+  expect tally(probe.tab) == ["8", "21", "65"]
   (from, to) = (probe.place(3), probe.place(harbor))
   dash = probe.brightest(from.mix(to, 0.41))
   expect dash > 500 and dash > probe.brightest(from.mix(to, 0.473)) + 100

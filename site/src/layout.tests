@@ -1,8 +1,8 @@
 // How the page scrolls, and that its parts stay put and clear of each other.
 import test_tabs { BrowserTab, becomes_true, css, open_blank_tab, open_tab, wait }
 import vectors { vec2 }
-import ./panels/forecast { figures }
-import ./probe { Probe, open_touch_screen }
+import ./testing/probe { Probe }
+import ./testing/tabs { figures, open_touch_screen, selected }
 import ./testing/worlds { fresh }
 
 with test_tabs
@@ -108,7 +108,7 @@ test "a swipe beside the planet scrolls a phone that's held sideways, and a drag
     expect swipe(tab, x, middle, down) * down < 0.0
   }
 
-  expect tab.is_disabled("Undo") and tab.texts(css(".inspector h2")) == ["Harbor"]
+  expect tab.is_disabled("Undo") and selected(tab) == "Harbor"
   while tab.bounding_box("Undo").y > F64(height) - 44.0 {
     expect swipe(tab, 30.0, middle, -150.0) > 0.0
   }
@@ -120,7 +120,7 @@ test "a swipe beside the planet scrolls a phone that's held sideways, and a drag
   probe = Probe { tab, twin: fresh(:loom), sky_size: vec2(F64(width), F64(height)) }
   iris = probe.pixel(probe.place(0))
   expect swipe(tab, iris.x, iris.y, 60.0) == 0.0
-  expect tab.texts(css(".inspector h2")) == ["Iris"] and not tab.is_disabled("Undo")
+  expect selected(tab) == "Iris" and not tab.is_disabled("Undo")
 }
 
 test "in a window of any shape, there's a place 44 pixels each way from which a swipe scrolls" {

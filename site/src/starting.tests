@@ -1,16 +1,11 @@
 // Starting again, and the question that comes first.
 import test_tabs { BrowserTab, css, wait }
 import ./builder
-import ./panels/forecast { figures, fresh_loom, settle }
-import ./probe { Probe, open_touch_screen, polar }
+import ./testing/probe { Probe, polar }
+import ./testing/tabs { forecast, landed, open_still_page, open_touch_screen }
 import ./testing/worlds { swift }
 
 with test_tabs
-
-fn forecast(tab: BrowserTab) -> Text {
-  settle()
-  figures(tab).join(", ")
-}
 
 fn is_asking(tab: BrowserTab) -> Bool { tab.is_visible("Keep my sky") }
 
@@ -20,16 +15,17 @@ fn chosen(tab: BrowserTab) -> List<Text> {
 
 test "Space on the constellation that was clicked asks, and Space again keeps the sky" {
   set_time_limit(2m)
-  tab = fresh_loom()
+  tab = open_still_page()
   for button in ["Pause", "Loom"] { tab.click(button) }
   tab.press("l")
   wait(3s)
   for key in ["b", "space"] { tab.press(key) }
   expect is_asking(tab) and tab.is_focused("Keep my sky")
   for key in ["ctrl+z", "l", "space"] { tab.press(key) }
-  expect not is_asking(tab) and forecast(tab) == "919, 2.2 s, 42" and tab.is_visible("Play")
+  expect not is_asking(tab) and tab.is_visible("Play")
+  expect forecast(tab) == "919 (+120), 2.2 s (−1.4), 42 (−108)"
 
-  for earlier in ["799, 3.6 s, 150", "771, 3.8 s, 179"] {
+  for earlier in ["799 (−120), 3.6 s (+1.4), 150 (+108)", "771 (−28), 3.8 s (+0.2), 179 (+29)"] {
     tab.press("ctrl+z")
     expect forecast(tab) == earlier
   }
@@ -40,12 +36,13 @@ test "Space on the constellation that was clicked asks, and Space again keeps th
 
 test "the question names the constellation, which isn't chosen until the answer is to start again" {
   set_time_limit(2m)
-  tab = fresh_loom()
+  tab = open_still_page()
   tab.press("l")
   tab.click("Ferries")
   expect is_asking(tab) and tab.has_text(css("dialog"), "Ferries") and chosen(tab) == ["Loom"]
   tab.press("escape")
-  expect not is_asking(tab) and forecast(tab) == "799, 3.6 s, 150" and chosen(tab) == ["Loom"]
+  expect not is_asking(tab) and chosen(tab) == ["Loom"]
+  expect forecast(tab) == "799 (+28), 3.6 s (−0.2), 150 (−29)"
 
   for button in ["Ferries", "Start again"] { tab.click(button) }
   expect forecast(tab) == "254, 8.2 s, 385" and tab.is_disabled("Undo")
@@ -67,14 +64,13 @@ test "while it asks, time goes on, and no key or tap changes the sky" {
   probe.skip(20)
   expect is_asking(probe.tab)
   probe.tab.press("escape")
-  expect forecast(probe.tab) == "799, 3.6 s, 150"
-  expect probe.tab.texts(css(".tally dd"))[2] == "{probe.twin.network.landed}"
+  expect forecast(probe.tab) == "799 (+28), 3.6 s (−0.2), 150 (−29)"
+  expect landed(probe.tab) == "{probe.twin.network.landed}"
 }
 
 // Swift is held 6,300 km up, and Space has been pressed on Ferries.
 fn asked_during_a_drag() -> Probe {
-  probe = Probe()
-  probe.tab.click("Pause")
+  probe = Probe.paused(:loom)
   probe.drag(probe.place(swift), polar(2.05, 180.0))
   wait(100ms)
   probe.tab.press_in("Ferries", "space")
@@ -92,7 +88,7 @@ test "a drag is worth asking about, and is kept whenever it's let go" {
   if not is_let_go_first { probe.tab.pointer_up() }
   expect probe.tab.has_text(css(".inspector hgroup"), "6,300 km up")
   probe.tab.click("Undo")
-  expect forecast(probe.tab) == "771, 3.8 s, 179"
+  expect forecast(probe.tab) == "771 (+79), 3.8 s (−0.4), 179 (−84)"
 }
 
 test "a drag doesn't go on into the new sky" {

@@ -1,16 +1,9 @@
 import random
 import test_tabs
 import vectors
-import ../probe { Probe, polar }
+import ../testing/probe { Probe, polar }
 
 with test_tabs
-
-// The sky that has the least else in it, paused.
-fn bare_sky() -> Probe {
-  probe = Probe()
-  for button in ["Pause", "Bare"] { probe.tab.click(button) }
-  probe
-}
 
 // Which of these points get brighter when something is added at `place`, and selected.
 fn lit_from(probe: Probe, place: vectors.Vec2<F64>, points: [vectors.Vec2<F64>]) -> List<Bool> {
@@ -24,7 +17,7 @@ fn lit_from(probe: Probe, place: vectors.Vec2<F64>, points: [vectors.Vec2<F64>])
 
 test "the lit sky stops 6 degrees short of plain sight, for a station and for a relay" {
   set_time_limit(5m)
-  probe = bare_sky()
+  probe = Probe.paused(:bare)
   orbit = 7700.0 / 6000.0
   for (height, lit, dark) in [(0.6, 30.0, 36.0), (orbit, 68.0, 75.0)] {
     points = [lit, -lit, dark, -dark].map(degrees => polar(orbit, 120.0 + degrees))
@@ -43,7 +36,7 @@ fn margin(height: F64, other_height: F64, degrees_apart: F64) -> F64 {
 
 test "whatever is selected, a point is lit just when a satellite there would have a link to it" {
   set_time_limit(5m)
-  probe = bare_sky()
+  probe = Probe.paused(:bare)
   var dice = random.new(1)
   for height in [1.0, 1.2, 1.45, 1.9, 2.45] {
     // This is away from dusk, and from what's already in the sky.

@@ -4,8 +4,8 @@ import ../constellations { Constellation }
 import ../fleet { Node }
 import ../history { History }
 import ../orbits { Instant, Orbit, degree, moments_per_beat }
-import ../probe { Probe, polar }
 import ../testing/acts { Act, node_at }
+import ../testing/probe { Probe, polar }
 import ../testing/worlds { fresh, harbor, iris }
 import ./geometry
 
@@ -213,14 +213,6 @@ test "a tile's line shows just where it has been, and no change moves it" (
 
 // ## On the page
 
-fn following_first_tile() -> Probe {
-  var probe = Probe()
-  for button in ["Pause", "Bare"] { probe.tab.click(button) }
-  probe.twin = fresh(:bare)
-  probe.tab.press("t")
-  probe
-}
-
 // Which of these places on Iris's first orbit have a line or dots, in a new frame.
 fn lit(probe: Probe, places: [F64]) -> List<F64> {
   probe.draw()
@@ -229,7 +221,8 @@ fn lit(probe: Probe, places: [F64]) -> List<F64> {
 
 test "the page goes on showing where a tile has been, whatever is done to the sky" with test_tabs {
   set_time_limit(5m)
-  probe = following_first_tile()
+  probe = Probe.paused(:bare)
+  probe.tab.press("t")
   expect lit(probe, [240.0, 20.0, 90.0]) == [240.0, 20.0]
 
   probe.tab.press("delete")
@@ -247,7 +240,8 @@ test "the page goes on showing where a tile has been, whatever is done to the sk
 
 test "a drag in a moving sky leaves no line along the pointer's way" with test_tabs {
   set_time_limit(5m)
-  var probe = following_first_tile()
+  var probe = Probe.paused(:bare)
+  probe.tab.press("t")
   probe.speed_up()
   probe.drag(probe.place(iris), polar(10.0 / 6.0, 150.0))
   probe.skip(1)

@@ -1,7 +1,6 @@
 import test_tabs { BoundingBox, css, wait }
 import ../constellations { Constellation }
-import ../probe { Probe }
-import ../testing/worlds { fresh }
+import ../testing/probe { Probe }
 
 with test_tabs
 
@@ -124,10 +123,7 @@ const windows = [
 
 test "in any window, a route keeps its ends and its holder, and the pictures stay where they are" {
   set_time_limit(10m)
-  var probe = Probe()
-  constellation = each(Constellation.loom, Constellation.necklace)
-  for button in ["Pause", constellation.label] { probe.tab.click(button) }
-  probe.twin = fresh(constellation)
+  probe = Probe.paused(each(Constellation.loom, Constellation.necklace))
   stories = probe.twin.album.journeys
     .filter_map(journey => story.of(probe.twin, journey.tile))
     .sorted_by(told => (told.hops.size, told.tile))

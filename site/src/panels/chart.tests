@@ -1,7 +1,8 @@
 import test_tabs { BrowserTab, css, open_blank_tab, open_tab, wait }
 import ../builder
 import ../day { Day }
-import ../probe { Probe }
+import ../testing/probe { Probe }
+import ../testing/tabs { open_still_page, settle }
 import ../testing/worlds { fresh }
 
 with test_tabs
@@ -25,7 +26,7 @@ test "a bar's number can be had by screen reader, pointer, keyboard and touch" {
   tab = open_blank_tab()
   tab.add_touch_screen()
   tab.visit("/")
-  wait(200ms)
+  settle()
   for index, tiles in loom_bars {
     expect tab.name_of(bar(index)) == "{index * 10}–{index * 10 + 10} s: {tiles} tiles"
   }
@@ -46,8 +47,7 @@ test "a bar's number can be had by screen reader, pointer, keyboard and touch" {
 
 test "after a change, the unchanged world's bars are drawn on the same scale" {
   set_time_limit(2m)
-  tab = open_tab("/")
-  wait(200ms)
+  tab = open_still_page()
   expect tab.count(css(".unchanged")) == 0 and is_to_scale(tab, "coming", loom_bars, 67)
 
   // The tallest bar is a new one when a camera is launched, and an old one when it's retired.
@@ -63,7 +63,7 @@ test "after a change, the unchanged world's bars are drawn on the same scale" {
 
   builder.retire(edit world, camera)
   tab.press("delete")
-  wait(200ms)
+  settle()
   expect is_to_scale(tab, "coming", Day(world).bars, 103)
   expect is_to_scale(tab, "unchanged", enlarged, 103)
 }
@@ -74,7 +74,7 @@ test "a day in which nothing lands has fifteen empty bars" {
   tab.click("Retire")
   wait(3s)
   tab.press("l")
-  wait(200ms)
+  settle()
   expect tab.name_of(bar(14)) == "140–150 s: 0 tiles, 0 without the change"
 }
 

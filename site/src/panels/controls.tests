@@ -1,10 +1,9 @@
 import test_tabs { css, wait }
-import ../probe { Probe, polar }
+import ../testing/probe { Probe, polar }
+import ../testing/tabs { tally }
 import ../testing/worlds { fresh }
 
 with test_tabs
-
-fn tally(probe: Probe) -> List<Text> { probe.tab.texts(css(".tally dd")) }
 
 fn expected_tally(probe: Probe) -> List<Text> {
   network = probe.twin.network
@@ -15,37 +14,35 @@ fn expected_tally(probe: Probe) -> List<Text> {
 test "the tally follows the world, at the pace that's chosen" {
   set_time_limit(2m)
   var probe = Probe()
-  expect tally(probe) == expected_tally(probe)
+  expect tally(probe.tab) == expected_tally(probe)
 
   probe.tab.click("Pause")
   wait(2s)
-  expect tally(probe) == expected_tally(probe)
+  expect tally(probe.tab) == expected_tally(probe)
 
   probe.tab.click("Play")
   probe.tab.click("Fast")
   wait(2100ms)
   probe.twin.pass(15_750)
-  expect tally(probe) == expected_tally(probe)
+  expect tally(probe.tab) == expected_tally(probe)
 }
 
 test "a slow beat takes 1.6 seconds at 240 frames a second" {
   set_time_limit(8m)
-  probe = Probe()
-  probe.tab.click("Pause")
+  probe = Probe.paused(:loom)
   probe.tab.set_frame_rate(240)
   probe.tab.click("Slow")
   wait(200ms)
   probe.tab.click("Play")
   wait(1500ms)
-  expect tally(probe) == expected_tally(probe)
+  expect tally(probe.tab) == expected_tally(probe)
   wait(200ms)
-  expect tally(probe) != expected_tally(probe)
+  expect tally(probe.tab) != expected_tally(probe)
 }
 
 test "a beat ends on time at every pace, whatever the screen's rate" {
   set_time_limit(5m)
-  var probe = Probe()
-  probe.tab.click("Pause")
+  var probe = Probe.paused(:loom)
   probe.tab.set_frame_rate(each(60, 144, 165))
   wait(200ms)
 
@@ -55,11 +52,11 @@ test "a beat ends on time at every pace, whatever the screen's rate" {
     probe.twin = fresh(:loom)
     wait(1570ms)
     probe.twin.pass(beats * 1000 - 1)
-    expect tally(probe) == expected_tally(probe)
+    expect tally(probe.tab) == expected_tally(probe)
 
     wait(60ms)
     probe.twin.pass(1)
-    expect tally(probe) == expected_tally(probe)
+    expect tally(probe.tab) == expected_tally(probe)
     probe.tab.click("Pause")
   }
 }
@@ -70,14 +67,13 @@ test "another constellation starts a new world" {
   probe.tab.click("Necklace")
   probe.twin = fresh(:necklace)
   probe.play(1)
-  expect tally(probe) == expected_tally(probe)
+  expect tally(probe.tab) == expected_tally(probe)
   expect probe.has_relay(probe.place(19))
 }
 
 test "a tap launches a camera once that's chosen" {
   set_time_limit(2m)
-  probe = Probe()
-  probe.tab.click("Pause")
+  probe = Probe.paused(:loom)
   probe.tab.click("A camera")
   probe.tap(polar(2.05, 90.0))
   probe.draw()

@@ -1,16 +1,13 @@
 import test_tabs { BrowserTab, css, open_tab, wait }
 import ../day { Day }
 import ../outlook { left_until }
-import ../probe { Probe, polar }
+import ../testing/probe { Probe, polar }
+import ../testing/tabs { differences, figures, landed, open_still_page, selected, settle }
 import ../testing/worlds { harbor, swift }
 
 with test_tabs
 
 const no_figures: List<Text> = ["", "", ""]
-
-pub fn figures(tab: BrowserTab) -> List<Text> { tab.texts(css(".figure")) }
-
-pub fn differences(tab: BrowserTab) -> List<Text> { tab.texts(css(".difference")) }
 
 fn notice(tab: BrowserTab) -> Text { tab.texts(css(".forecast [role=status]")).join("") }
 
@@ -19,16 +16,6 @@ fn extremes(tab: BrowserTab) -> List<Text> { tab.texts(css(".extremes button")) 
 // What the selected node will do.
 fn prospect(tab: BrowserTab) -> Text {
   tab.texts(css(".prospect")).join("").replace("In the coming day it will ", "")
-}
-
-// Long enough for a forecast to be worked out, on a test's clock.
-pub fn settle() { wait(200ms) }
-
-// Without a GPU the world stands at the start of beat 40, as if it were paused.
-pub fn fresh_loom() -> BrowserTab {
-  tab = open_tab("/")
-  settle()
-  tab
 }
 
 test "the page opens with a forecast, and each constellation has its own" {
@@ -53,7 +40,7 @@ test "the page opens with a forecast, and each constellation has its own" {
 
 test "every kind of change takes the figures off show at once, and brings new ones" {
   set_time_limit(2m)
-  tab = fresh_loom()
+  tab = open_still_page()
   tab.click("Tern")
   for key in ["up", "down", "left", "right", "r", "delete", "l", "b"] {
     before = figures(tab)
@@ -66,7 +53,7 @@ test "every kind of change takes the figures off show at once, and brings new on
 
 test "what leaves the sky as it was makes no new forecast" {
   set_time_limit(2m)
-  tab = fresh_loom()
+  tab = open_still_page()
 
   // Harbor is selected at first, and can't be raised or reversed.
   for key in ["up", "r", "p", "p", "f", "n", "t", "shift+t"] {
@@ -77,7 +64,7 @@ test "what leaves the sky as it was makes no new forecast" {
 
 test "a change is judged by itself, or with one that ended less than two seconds before" {
   set_time_limit(2m)
-  tab = fresh_loom()
+  tab = open_still_page()
   tab.press("p")
   tab.press("l")
   gap = each(1s, 3s)
@@ -98,7 +85,7 @@ test "a change is judged by itself, or with one that ended less than two seconds
 
 test "a trip has no difference if either side lands nothing" {
   set_time_limit(2m)
-  tab = fresh_loom()
+  tab = open_still_page()
   tab.click("Retire")
   wait(3s)
   expect figures(tab) == ["0", "–", "909"] and differences(tab) == ["−771 worse", "", "+730 worse"]
@@ -127,8 +114,7 @@ test "two presses in a moving sky are judged against the same beats without them
 
 test "a whole drag is one change, however long it takes" {
   set_time_limit(2m)
-  probe = Probe()
-  probe.tab.click("Pause")
+  probe = Probe.paused(:loom)
   probe.drag(probe.place(harbor), polar(1.0, 270.0))
   wait(2500ms)
   probe.point(polar(1.0, 240.0))
@@ -140,8 +126,8 @@ test "a whole drag is one change, however long it takes" {
 
 test "a drag that outlasts a day is still judged against the world that was never changed" {
   set_time_limit(8m)
-  probe = Probe()
-  for button in ["Pause", "Fast"] { probe.tab.click(button) }
+  probe = Probe.paused(:loom)
+  probe.tab.click("Fast")
   probe.tab.set_frame_rate(4)
   probe.drag(probe.place(harbor), polar(1.0, 270.0))
   wait(500ms)
@@ -161,7 +147,7 @@ test "a drag that outlasts a day is still judged against the world that was neve
 
 test "a forecast that's overtaken never shows" {
   set_time_limit(2m)
-  tab = fresh_loom()
+  tab = open_still_page()
   tab.click("Retire")
 
   // The worker is about to start, or has started.
@@ -184,10 +170,10 @@ test "there are no figures during a drag, and the sky keeps moving" {
   expect figures(probe.tab) == ["771", "3.8 s", "179"]
 
   probe.drag(probe.place(swift), polar(2.05, 180.0))
-  landed = probe.tab.texts(css(".tally dd"))[2]
+  landed_before = landed(probe.tab)
   wait(1s)
   expect figures(probe.tab) == no_figures and notice(probe.tab) == "Waits until you let go"
-  expect probe.tab.texts(css(".tally dd"))[2] != landed
+  expect landed(probe.tab) != landed_before
   probe.tab.pointer_up()
   expect figures(probe.tab) == no_figures and notice(probe.tab) == "Working it out…"
   settle()
@@ -210,8 +196,8 @@ test "a forecast stands until its day ends, and then the next is made" {
 
 test "the differences stay when a retired satellite leaves, and go at the day's end" {
   set_time_limit(5m)
-  probe = Probe()
-  for button in ["Pause", "Tern", "Retire", "Fast"] { probe.tab.click(button) }
+  probe = Probe.paused(:loom)
+  for button in ["Tern", "Retire", "Fast"] { probe.tab.click(button) }
   probe.tab.set_frame_rate(4)
   wait(500ms)
   probe.tab.click("Play")
@@ -231,12 +217,12 @@ test "the differences stay when a retired satellite leaves, and go at the day's 
 
 test "the fullest and the idlest can be selected, and each node tells its part in the day" {
   set_time_limit(2m)
-  tab = fresh_loom()
+  tab = open_still_page()
   expect prospect(tab) == "receive 771 tiles."
   tab.click("Vesper")
   expect prospect(tab) == "hand on 201 tiles, be full for 21 s and miss 36 shots."
   tab.click("Fullest Swift")
-  expect tab.texts(css(".inspector h2")) == ["Swift"]
+  expect selected(tab) == "Swift"
   expect prospect(tab) == "hand on 185 tiles and be full for 30 s."
   tab.click("Idlest Kite")
   expect prospect(tab).starts_with("hand on 136 tiles and ")
@@ -287,7 +273,7 @@ fn check_fit(tab: BrowserTab) {
   }
 }
 
-test "the forecast fits beside pictures of their old sizes, and nothing moves as its words change" {
+test "the forecast leaves the pictures their room, and nothing moves as its words change" {
   set_time_limit(3m)
 
   // The window's size, and then the sky's height and the panorama's width.

@@ -1,11 +1,12 @@
-// Helpers for the tests that look at the page.
+// Looking at the page's pictures, and pointing at them.
 import test_tabs { BrowserTab, TestColor, css, open_blank_tab, wait }
 import vectors { Vec2, vec2 }
-import ./album
-import ./fleet { Node }
-import ./orbits { Instant, Orbit }
-import ./testing/worlds { fresh }
-import ./world { World }
+import ../album
+import ../constellations { Constellation }
+import ../fleet { Node }
+import ../orbits { Instant, Orbit }
+import ../world { World }
+import ./worlds { fresh }
 
 // The page, and a twin of its world that says what the page should be showing.
 pub data Probe { tab: BrowserTab, twin: World, sky_size: Vec2<F64>, frame_moments: Size = 250 }
@@ -21,6 +22,13 @@ pub fn Probe.new(width: Int = 1200, height: Int = 700) -> Probe {
   tab.set_gpu_drawing(false)
   box = tab.bounding_box(css("#sky"))
   Probe { tab, twin: fresh(:loom), sky_size: vec2(box.width, box.height) }
+}
+
+// Pauses, and then starts again from this constellation.
+pub fn Probe.paused(constellation: Constellation) -> Probe {
+  probe = Probe()
+  for button in ["Pause", constellation.label] { probe.tab.click(button) }
+  Probe { ..probe, twin: fresh(constellation) }
 }
 
 pub fn Probe.play(edit self, frames: Size) {
@@ -78,18 +86,18 @@ pub fn Probe.brightness(self, at: Vec2<F64>) -> Int {
   color.r + color.g + color.b
 }
 
-// The color of a place in the panorama, which is given in tiles from its top left corner.
-pub fn Probe.ground_color(self, column: F64, row: F64) -> TestColor {
-  side = @tab.bounding_box(css("#panorama")).width / 48.0
-  @tab.color_at(css("#panorama"), column * side, row * side)
-}
-
-// The same for the brightest pixel near there, which finds a line that's only a pixel wide.
+// The brightness of the brightest pixel near there, which finds a line that's a pixel wide.
 pub fn Probe.brightest(self, at: Vec2<F64>) -> Int {
   nudges = [
     vec2(0.0, 0.0), vec2(0.006, 0.0), vec2(-0.006, 0.0), vec2(0.0, 0.006), vec2(0.0, -0.006),
   ]
   nudges.map(nudge => @brightness(at + nudge)).max() else 0
+}
+
+// The color of a place in the panorama, which is given in tiles from its top left corner.
+pub fn Probe.ground_color(self, column: F64, row: F64) -> TestColor {
+  side = @tab.bounding_box(css("#panorama")).width / 48.0
+  @tab.color_at(css("#panorama"), column * side, row * side)
 }
 
 pub fn Probe.point(self, at: Vec2<F64>) { @tab.point_at(css("#sky"), @pixel(at).x, @pixel(at).y) }
@@ -124,13 +132,4 @@ pub fn Probe.has_station(self, at: Vec2<F64>) -> Bool {
 pub fn Probe.has_relay(self, at: Vec2<F64>) -> Bool {
   color = @color(at)
   color.b > 170 and color.b >= color.r > 150
-}
-
-// The page on a touch screen. It has no GPU, so the world stands at the start of beat 40.
-pub fn open_touch_screen(width: Int, height: Int) -> BrowserTab {
-  tab = open_blank_tab()
-  tab.add_touch_screen()
-  tab.resize(width, height)
-  tab.visit("/")
-  tab
 }
