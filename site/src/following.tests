@@ -1,4 +1,4 @@
-import test_tabs { css }
+import test_tabs { css, wait }
 import ./constellations { Constellation }
 import ./fleet
 import ./testing/probe { Probe, place_at }
@@ -26,6 +26,22 @@ test "a tap in the panorama tells that tile's story, and draws the way that it c
   expect probe.tab.texts(css(".route li")) == names and names.size == 6
   expect probe.tab.texts(css(".route > span")) == ["Tile 1", "took 2.4 s"]
   for index, at in crossings { expect probe.brightest(at) > before[index] + 40 }
+}
+
+test "a tile that's tapped is followed for 8 seconds, and a tap on an empty cell doesn't end that" {
+  set_time_limit(2m)
+  probe = Probe.paused(:loom)
+  probe.tap_tile(0)
+  probe.tab.point_at(css("#panorama"), 10.0, 10.0)
+  probe.tab.pointer_down()
+  probe.tab.pointer_up()
+  expect probe.tab.texts(css(".route > span")) == ["Tile 1", "took 2.4 s"]
+
+  probe.tab.click("Play")
+  wait(7800ms)
+  expect probe.tab.texts(css(".route > span"))[0] == "Tile 1"
+  wait(400ms)
+  expect probe.tab.texts(css(".route > span"))[0] != "Tile 1"
 }
 
 test "a tile that has no way down says so" {

@@ -3,8 +3,10 @@ import vectors
 import ./builder
 import ./orbits
 import ./testing/probe { Probe, polar }
-import ./testing/tabs { next_contacts, tally }
-import ./testing/worlds { harbor, swift }
+import ./testing/tabs {
+  differences, figures, forecast, is_asking, next_contacts, notice, selected, tally,
+}
+import ./testing/worlds { harbor, iris, swift }
 
 with test_tabs
 
@@ -210,4 +212,104 @@ test "a person is told when the fleet has run out" {
   expect not probe.tab.is_visible("Every station is in use. Retire one to add another.")
   probe.tap(polar(0.6, 300.0))
   expect probe.tab.is_visible("Every station is in use. Retire one to add another.")
+}
+
+// ## Pointing, pressing and dragging
+
+// In fresh Bare, these are on Iris's orbit, and in the empty sky 7,000 km up.
+const on_the_orbit = polar(10.0 / 6.0, 90.0)
+const empty_sky = polar(13.0 / 6.0, 90.0)
+
+fn cursor_at(probe: Probe, at: vectors.Vec2<F64>) -> Text? {
+  probe.point(at)
+  probe.tab.attribute(css("#sky"), "style")
+}
+
+test "the cursor says what a press would do, and what it's doing" {
+  set_time_limit(2m)
+  probe = Probe.paused(:bare)
+  for at in [probe.place(iris), on_the_orbit] { expect cursor_at(probe, at) == "cursor: grab;" }
+  for at in [polar(0.5, 90.0), empty_sky] { expect cursor_at(probe, at) == "cursor: copy;" }
+  expect cursor_at(probe, polar(3.0, 0.0)) == "cursor: default;"
+
+  probe.point(probe.place(iris))
+  probe.tab.pointer_down()
+  expect cursor_at(probe, probe.place(iris)) == "cursor: grab;"
+  expect cursor_at(probe, empty_sky) == "cursor: grabbing;"
+}
+
+// With the pointer there, how bright the empty sky is, the orbit through it, and Iris's orbit.
+fn glows(probe: Probe, pointer: vectors.Vec2<F64>) -> List<Int> {
+  probe.point(pointer)
+  probe.draw()
+  [empty_sky, polar(13.0 / 6.0, 130.0), polar(10.0 / 6.0, 130.0)].map(at => probe.brightest(at))
+}
+
+test "the pointer shows a faint relay in the empty sky, and lights up an orbit that it's over" {
+  set_time_limit(3m)
+  probe = Probe.paused(:bare)
+  plain = glows(probe, polar(3.0, 0.0))
+  in_space = glows(probe, empty_sky)
+  expect in_space[0] > plain[0] + 100 and in_space[1] > plain[1] + 50
+  expect (in_space[2] - plain[2]).abs() < 10
+
+  on_orbit = glows(probe, on_the_orbit)
+  expect on_orbit[2] > plain[2] + 100 and (on_orbit[1] - plain[1]).abs() < 10
+
+  // A press that has moved is no longer a tap, so it would launch nothing.
+  probe.point(polar(0.5, 90.0))
+  probe.tab.pointer_down()
+  expect glows(probe, empty_sky) == plain
+}
+
+test "a press that doesn't move selects, and is no change however long it lasts" {
+  set_time_limit(2m)
+  probe = Probe.paused(:bare)
+  probe.point(probe.place(iris))
+  probe.tab.pointer_down()
+  wait(3s)
+  expect selected(probe.tab) == "Iris"
+  expect forecast(probe.tab) == "80, 18.7 s, 230" and probe.tab.is_disabled("Undo")
+  probe.tab.pointer_up()
+  expect forecast(probe.tab) == "80, 18.7 s, 230" and probe.tab.is_disabled("Undo")
+
+  probe.tab.pointer_down()
+  wait(3s)
+  probe.tab.press_in("Ferries", "space")
+  expect not is_asking(probe.tab) and forecast(probe.tab) == "254, 8.2 s, 385"
+}
+
+test "a press on the bare ground that's moved into the sky launches nothing, and is no change" {
+  set_time_limit(2m)
+  probe = Probe.paused(:bare)
+  probe.drag(polar(0.5, 90.0), empty_sky)
+  wait(100ms)
+  starts_again = each(false, true)
+  if starts_again { probe.tab.press_in("Ferries", "space") }
+  expect not is_asking(probe.tab)
+  probe.tab.pointer_up()
+  expect forecast(probe.tab) == if starts_again { "254, 8.2 s, 385" } else { "80, 18.7 s, 230" }
+  expect selected(probe.tab) == "Harbor" and probe.tab.is_disabled("Undo")
+}
+
+test "once what's dragged has gone, the forecast doesn't wait, but undoing and starting again do" {
+  set_time_limit(2m)
+  probe = Probe.paused(:bare)
+  probe.drag(probe.place(harbor), polar(1.0, 270.0))
+  wait(100ms)
+  expect notice(probe.tab) == "Waits until you let go"
+  probe.tab.press("delete")
+  wait(500ms)
+  expect figures(probe.tab) == ["0", "–", "300"] and notice(probe.tab) == ""
+  expect differences(probe.tab) == ["−80 worse", "", "+70 worse"] and probe.tab.is_disabled("Undo")
+
+  if each(false, true) {
+    probe.tab.press_in("Ferries", "space")
+    expect is_asking(probe.tab)
+  } else {
+    probe.tab.pointer_up()
+    probe.tab.press("ctrl+z")
+    expect forecast(probe.tab) == "80 (+80), 18.7 s, 230 (−70)"
+    expect selected(probe.tab) == "Harbor" and probe.tab.is_disabled("Undo")
+  }
 }

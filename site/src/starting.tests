@@ -2,12 +2,10 @@
 import test_tabs { BrowserTab, css, wait }
 import ./builder
 import ./testing/probe { Probe, polar }
-import ./testing/tabs { forecast, landed, open_still_page, open_touch_screen }
+import ./testing/tabs { forecast, is_asking, landed, open_still_page, open_touch_screen, selected }
 import ./testing/worlds { swift }
 
 with test_tabs
-
-fn is_asking(tab: BrowserTab) -> Bool { tab.is_visible("Keep my sky") }
 
 fn chosen(tab: BrowserTab) -> List<Text> {
   tab.texts(css("[aria-label='Start again from'] [aria-pressed=true]"))
@@ -47,6 +45,17 @@ test "the question names the constellation, which isn't chosen until the answer 
   for button in ["Ferries", "Start again"] { tab.click(button) }
   expect forecast(tab) == "254, 8.2 s, 385" and tab.is_disabled("Undo")
   expect chosen(tab) == ["Ferries"]
+}
+
+test "starting again keeps the pause, the pace and what a tap launches, and selects the station" {
+  set_time_limit(2m)
+  tab = Probe.paused(:loom).tab
+  for button in ["Fast", "A camera"] { tab.click(button) }
+  tab.press("b")
+  for button in ["Ferries", "Start again"] { tab.click(button) }
+  expect tab.texts(css("[aria-pressed=true]")) == ["A camera", "Ferries", "Fast"]
+  expect tab.is_visible("Play") and selected(tab) == "Harbor"
+  expect forecast(tab) == "254, 8.2 s, 385"
 }
 
 test "while it asks, time goes on, and no key or tap changes the sky" {

@@ -2,14 +2,12 @@ import test_tabs { BrowserTab, css, open_tab, wait }
 import ../day { Day }
 import ../outlook { left_until }
 import ../testing/probe { Probe, polar }
-import ../testing/tabs { differences, figures, landed, open_still_page, selected, settle }
+import ../testing/tabs { differences, figures, landed, notice, open_still_page, selected, settle }
 import ../testing/worlds { harbor, swift }
 
 with test_tabs
 
 const no_figures: List<Text> = ["", "", ""]
-
-fn notice(tab: BrowserTab) -> Text { tab.texts(css(".forecast [role=status]")).join("") }
 
 fn extremes(tab: BrowserTab) -> List<Text> { tab.texts(css(".extremes button")) }
 

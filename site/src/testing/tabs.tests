@@ -24,6 +24,9 @@ pub fn figures(tab: BrowserTab) -> List<Text> { tab.texts(css(".figure")) }
 
 pub fn differences(tab: BrowserTab) -> List<Text> { tab.texts(css(".difference")) }
 
+// What the forecast says while it has no figures.
+pub fn notice(tab: BrowserTab) -> Text { tab.texts(css(".forecast [role=status]")).join("") }
+
 // Waits for the forecast that's due, and gives it as in "771 (−148), 3.8 s (same), 179 (+137)".
 pub fn forecast(tab: BrowserTab) -> Text {
   settle()
@@ -46,3 +49,6 @@ pub fn next_contacts(tab: BrowserTab) -> List<Text> {
     Text(tab.name_of(css(".tracks .track:nth-child({row + 1}) svg")).cut(',').0)
   })
 }
+
+// Whether the page is asking before it starts again.
+pub fn is_asking(tab: BrowserTab) -> Bool { tab.is_visible("Keep my sky") }
