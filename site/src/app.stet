@@ -54,7 +54,7 @@ task play {
     // A hidden tab gets no frames, so the gap is limited.
     session.pass((now - last_frame).clamp(0.0, 250.0) / 1000.0)
     last_frame = now
-    hand.carry()
+    hand.keep_up()
     following.keep_up()
     sunset = session.world.album.sunset
     if painting.sunset != sunset { painting = Painting(sunset) }
@@ -90,8 +90,8 @@ view Page() {
       style.cursor={hand.cursor}
       on.mount={@sky_canvas = element}
       on.pointerdown={hand.press(event)}
-      // This follows the press. A finger that has hold of nothing is left to scroll the page.
-      on.touchstart={if hand.has_grip { event.prevent_default() }}
+      // This comes after the press, so the hand knows what the finger is on.
+      on.touchstart={if not hand.lets_page_scroll() { event.prevent_default() }}
       on.pointermove={hand.move(event)}
       on.pointerup={hand.lift(event)}
       on.pointercancel={hand.cancel(event)}

@@ -129,10 +129,10 @@ fn booked_up(take network: Network) -> Network {
 }
 
 // Does something to a world and checks its bookings. A twin that's held shows what they were before
-// any trade, and has to catch up when it's let go.
+// any trade, and has to catch up when it's let go. It's held by a station, so it misses no ride.
 pub fn checked(edit world: World, step: fn(edit World)) {
   var twin = copy world
-  twin.hold()
+  twin.hold([harbor])
   step(edit twin)
   check_bookings(world, twin)
 

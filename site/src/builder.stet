@@ -63,21 +63,24 @@ pub fn ring_near(sky: Sky, radius: Int, moving: Node? = none) -> Ring? {
 
 fn allowed(radius: Int) -> OrbitRadius { radius.clamp(orbits.lowest_orbit, orbits.highest_orbit) }
 
+// A drag puts its node somewhere in passing on each frame, and for good when it's let go.
+pub type Placing = in_passing | for_good
+
 // The orbit that a node gets if it's put here. On a ring it goes the ring's way. Elsewhere a
 // satellite keeps its own way, and a new one turns against its neighbors, to meet more of them.
-// One that's still held may only be passing over a ring, so it keeps its own way there too.
+// One that's only passing over a ring keeps its own way there too.
 pub fn orbit_for(
   world: World,
   node: Node,
   radius: Int,
   angle: Angle,
-  is_held: Bool = false,
+  placing: Placing = :for_good,
 ) -> Orbit {
   (sky, moment) = (world.network.sky, world.moment())
   if fleet.is_station(node) { return Orbit.grounded(angle, moment) }
   own_way = sky.orbit(node)?.is_clockwise() else (nearest_ring(sky, radius)?.is_clockwise != true)
   if ring_near(sky, allowed(radius), moving: node) is some(ring) {
-    way = if is_held { own_way } else { ring.is_clockwise }
+    way = if placing == :in_passing { own_way } else { ring.is_clockwise }
     return Orbit.circling(ring.radius, angle, moment, way)
   }
 
@@ -85,8 +88,8 @@ pub fn orbit_for(
 }
 
 // Adds a node, or moves one that's already there.
-pub fn put(edit world: World, node: Node, radius: Int, angle: Angle, is_held: Bool = false) {
-  place(edit world, node, orbit_for(world, node, radius, angle, is_held: is_held))
+pub fn put(edit world: World, node: Node, radius: Int, angle: Angle, placing: Placing = :for_good) {
+  place(edit world, node, orbit_for(world, node, radius, angle, placing: placing))
 }
 
 fn place(edit world: World, node: Node, orbit: Orbit) {

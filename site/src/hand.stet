@@ -2,7 +2,7 @@
 import shading { Vec2, vec2 }
 import extra/gestures
 import widgets/toasts
-import ./builder
+import ./builder { Placing }
 import ./draw/geometry { View }
 import ./draw/highlights { Ghost }
 import ./fleet { Role }
@@ -13,14 +13,23 @@ import ./targets { Target, angle_at, radius_at }
 // The kind of satellite that a tap in the sky launches.
 pub var launching = Role.relay
 
+// A press may still be a tap. Once it moves, it's a drag if it began on a node or a ring. Otherwise
+// it has strayed, and does nothing.
+type Gesture = hovering | pressing(Target) | dragging(Target) | straying(Target)
+
 var pointers = gestures.Pointers.new()
 var place: Vec2? = none
-var pressed: Target? = none
-var is_dragging = false
+var gesture = Gesture.hovering
 
-// What's held, or else what the pointer is over.
-pub live target =
-  @pressed else (@place.map(at => targets.target_at(session.world, at)) else Target.nothing)
+// What was pressed, or else what the pointer is over.
+live target = match @gesture {
+  :pressing(pressed) | :dragging(pressed) | :straying(pressed) => pressed
+  :hovering => @place.map(at => targets.target_at(session.world, at)) else Target.nothing
+}
+
+// A drag lasts until the pointer is lifted. The world is held for less than that: from the drag's
+// first frame, and only while what's dragged is still in the sky.
+live is_dragging = @gesture is :dragging(_)
 
 pub live cursor: Literal = match @target {
   :node(_) | :ring(_) => if @is_dragging { "grabbing" } else { "grab" }
@@ -28,18 +37,13 @@ pub live cursor: Literal = match @target {
   :nothing => "default"
 }
 
-// Whether what's pressed is something that can be dragged.
-pub live has_grip = @pressed is some(:node(_) | :ring(_))
-
-// The world is only held from a drag's first frame, and only while what's dragged is in the sky.
-// This is true for the whole drag.
-live is_carrying = @is_dragging and @has_grip
+// A finger that could drag nothing is left to scroll the page.
+pub fn lets_page_scroll() -> Bool { @gesture is :hovering or not @target.can_be_dragged() }
 
 // An undo could bring what was retired back under the pointer, so it waits for the whole drag.
-pub live can_undo = session.can_undo and not @is_carrying
+pub live can_undo = session.has_changes and not @is_dragging
 
-// Whether there's a change to take back, or one that's being made.
-pub fn has_work_to_lose() -> Bool { session.can_undo or @is_carrying }
+pub fn has_work_to_lose() -> Bool { session.has_changes or @is_dragging }
 
 pub fn undo() {
   if @can_undo { session.undo() }
@@ -56,24 +60,23 @@ pub fn press(event: PointerEvent) {
   if event.button != 0 or @pointers.count() > 0 { return }
   @pointers.press(event)
   follow(event)
-  @pressed = @target
+  @gesture = :pressing(@target)
   if @target is :node(node) { session.select(node) }
 }
 
 // A second finger is ignored while the first is down.
 pub fn move(event: PointerEvent) {
-  if @pointers.move(event) is not none {
-    @is_dragging = true
-    follow(event)
-  } else if @pressed is none {
-    follow(event)
+  has_moved = @pointers.move(event) is not none
+  if has_moved or @gesture is :hovering { follow(event) }
+  if has_moved and @gesture is :pressing(pressed) {
+    @gesture = if pressed.can_be_dragged() { :dragging(pressed) } else { :straying(pressed) }
   }
 }
 
 pub fn lift(event: PointerEvent) {
   if @pointers.lift(event) { tap() }
   if @pointers.count() > 0 { return }
-  carry(is_held: false)
+  carry(:for_good)
   let_go()
   if event.touch { leave() }
 }
@@ -87,29 +90,36 @@ pub fn cancel(event: PointerEvent) {
 }
 
 pub fn leave() {
-  if @pressed is none { @place = none }
+  if @gesture is :hovering { @place = none }
 }
 
-// Lets go of whatever is held, and ignores the pointers that are down until they're pressed again.
+// Ends any drag, and ignores the pointers that are down until they're pressed again.
 pub fn forget() {
   @pointers = gestures.Pointers.new()
   let_go()
 }
 
 fn let_go() {
-  (@pressed, @is_dragging) = (none, false)
-  session.set_held([])
+  @gesture = :hovering
+  session.let_go()
 }
 
-// Keeps what's held under the pointer. It's called on each frame, or a satellite would fly away.
-pub fn carry(is_held: Bool = true) {
-  at = @place else return
+// This is called on each frame, or a satellite would fly out from under the pointer.
+pub fn keep_up() { carry(:in_passing) }
+
+// Brings whatever is being dragged to the pointer.
+fn carry(placing: Placing) {
   if not @is_dragging { return }
-  session.set_held(@target.nodes_in(session.world.network.sky))
-  match @target {
-    :node(node) => session.move(node, radius_at(at), angle_at(at), is_held: is_held)
-    :ring(ring) => session.resize(ring, radius_at(at))
-    else => {}
+  at = @place else return
+
+  // What's dragged may have been retired meanwhile, and mustn't be brought back.
+  nodes = @target.nodes_in(session.world.network.sky)
+  if nodes.is_empty() { return session.let_go() }
+  session.hold(nodes)
+  if @target is :node(node) {
+    session.move(node, radius_at(at), angle_at(at), placing)
+  } else {
+    session.resize(nodes, radius_at(at))
   }
 }
 
@@ -136,10 +146,10 @@ pub fn add(role: Role, radius: Int, angle: Angle) {
 
 // What a tap would add.
 pub fn ghost() -> Ghost? {
+  if @gesture is :dragging(_) | :straying(_) { return none }
   at = try @place
   role = try role_to_add(@target)
   node = try session.world.network.sky.spare(role)
-  if @is_dragging { return none }
   Ghost { role, orbit: builder.orbit_for(session.world, node, radius_at(at), angle_at(at)) }
 }
 

@@ -1,6 +1,6 @@
 // The world that's on the page, its forecast, and the changes that can be undone.
 import worker
-import ./builder { Ring }
+import ./builder { Placing }
 import ./constellations { Constellation }
 import ./day { Day, day_beats }
 import ./fleet { Node, Role }
@@ -83,7 +83,7 @@ pub fn select_next() {
 
 // Every change to the sky goes through here, so that the forecast and the history hear of it.
 fn change(step: fn(edit World)) {
-  if @world.is_held { return step(edit @world) }
+  if @world.is_held() { return step(edit @world) }
   (before, began) = (copy @world, Clock.monotonic())
   step(edit @world)
   if @world.network.sky == before.network.sky { return }
@@ -111,28 +111,27 @@ pub fn add(role: Role, radius: Int, angle: Angle) -> Bool {
   true
 }
 
-// Says what the pointer is carrying, if anything. Tiles don't trade their routes meanwhile, so even
-// a drag that moves nothing is a change.
-pub fn set_held(nodes: List<Node>) {
-  is_held = not nodes.is_empty()
-  if is_held == @world.is_held { return }
-  if is_held {
-    begin_change(@world, Clock.monotonic())
-    @world.hold(dragged: nodes)
-  } else {
-    @world.let_go()
-    end_change()
-  }
+// Tiles don't trade their routes while the world is held, so even holding it still is a change.
+pub fn hold(nodes: List<Node>) {
+  proved require not nodes.is_empty()
+
+  if @world.is_held() { return }
+  begin_change(@world, Clock.monotonic())
+  @world.hold(nodes)
 }
 
-// A satellite that's retiring may go while it's being dragged, and mustn't be brought back.
-pub fn move(node: Node, radius: Int, angle: Angle, is_held: Bool = false) {
-  if not @world.network.sky.has(node) { return }
-  change((edit it) => builder.put(edit it, node, radius, angle, is_held: is_held))
+pub fn let_go() {
+  if not @world.is_held() { return }
+  @world.let_go()
+  end_change()
 }
 
-pub fn resize(ring: Ring, radius: Int) {
-  change((edit it) => builder.resize(edit it, ring.nodes, radius))
+pub fn move(node: Node, radius: Int, angle: Angle, placing: Placing) {
+  change((edit it) => builder.put(edit it, node, radius, angle, placing: placing))
+}
+
+pub fn resize(nodes: [Node], radius: Int) {
+  change((edit it) => builder.resize(edit it, nodes, radius))
 }
 
 pub fn nudge(height: Int, angle: Int) {
@@ -149,10 +148,10 @@ pub fn retire_selected() {
   if @selected is some(node) { change((edit it) => builder.retire(edit it, node)) }
 }
 
-pub live can_undo = not @history.is_empty() and not @world.is_held
+// Whether there's a change to take back.
+pub live has_changes = not @history.is_empty()
 
 pub fn undo() {
-  if not @can_undo { return }
   before = copy @world
   @history.undo(edit @world)
   @outlook.note_undo(before, @world)
@@ -164,7 +163,7 @@ pub live forecast = @outlook.forecast
 
 // No figure on show belongs to an earlier sky, or to a day that's over.
 tested claim if @forecast is some(shown) {
-  not @world.is_held
+  not @world.is_held()
     and shown.day.eve <= @world.network.now < shown.day.eve + day_beats
     and is_same_but_for_retired(shown.day.sky, @world.network.sky)
 }

@@ -15,7 +15,9 @@ const margin = 700
 
 pub type Target = node(Node) | ring(Ring) | ground | space | nothing
 
-// What there is to carry. What was pressed may have been retired since.
+pub fn Target.can_be_dragged(self) -> Bool { self is :node(_) | :ring(_) }
+
+// What there is to drag. What was pressed may have been retired since.
 pub fn Target.nodes_in(self, sky: Sky) -> List<Node> {
   match self {
     :node(node) => if sky.has(node) { [node] } else { [] }

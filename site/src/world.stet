@@ -21,17 +21,15 @@ pub const afterglow_beats = 30
 // A beam that was cut because the sky changed. Its tile is still with the sender.
 pub data Cut { hop: Hop, moment: Instant }
 
-// `part` is the number of moments that have passed in the present beat. While something is held,
-// the sky changes on every frame, so tiles don't trade their routes until it's let go, and the
-// rides aboard the `dragged` nodes aren't noted. `changed` is when the sky was last changed.
+// `part` is the number of moments that have passed in the present beat. `held` has the nodes that a
+// drag has hold of. `changed` is when the sky was last changed.
 pub type World {
   pub readonly network: Network,
   pub readonly album: Album = Album(),
   pub readonly recent_hops: List<Hop> = [],
   pub readonly recent_cuts: List<Cut> = [],
   pub readonly part: Int = 0,
-  pub readonly is_held: Bool = false,
-  dragged: List<Node> = [],
+  held: List<Node> = [],
   changed: Instant = 0,
 }
   // Only time adds to a tile's journey, so no change to the sky can redraw one.
@@ -42,11 +40,11 @@ pub type World {
   }
   // When nothing is held, no tile is left on a slower route than it could have.
   claim every pub method {
-    if old @is_held or (old @network).has_no_faster_route() {
-      @is_held or @network.has_no_faster_route()
+    if old @is_held() or (old @network).has_no_faster_route() {
+      @is_held() or @network.has_no_faster_route()
     }
   }
-  claim every method except [hold, let_go] { @is_held == old @is_held }
+  claim every method except [hold, let_go] { @held == old @held }
   // A satellite that's retiring stays for no longer than it has a tile.
   claim every pub method {
     if has_no_idle_retiree(old @network) { has_no_idle_retiree(@network) }
@@ -55,7 +53,7 @@ pub type World {
 pub fn World.new(sky: Sky) -> World {
   claim result.network.is_booked_up()
     and result.network.has_no_faster_route()
-    and not result.is_held
+    and not result.is_held()
 
   World { network: Network(sky) }
 }
@@ -106,7 +104,7 @@ fn World.note_rides(edit self, from_part: Int, until_part: Int) {
   for tile in @network.tiles {
     holder = tile.holder(@network.now)
     orbit = @network.sky.orbit(holder) else panic("a tile has no holder")
-    if not @dragged.has(holder) { @album.note_ride(tile.id, Ride { orbit, from, until }) }
+    if not @held.has(holder) { @album.note_ride(tile.id, Ride { orbit, from, until }) }
     @album.trim_wait(tile.id, until)
   }
 }
@@ -200,19 +198,24 @@ pub fn World.change_sky(edit self, sky: Sky) {
   }
 }
 
-pub fn World.hold(edit self, dragged: List<Node> = []) {
-  claim identical(self, World { ..old self, is_held: true, dragged })
+// While nodes are held, the sky changes on every frame. So tiles don't trade their routes until
+// those are let go, and rides aboard them aren't noted.
+pub fn World.hold(edit self, nodes: List<Node>) {
+  proved require not nodes.is_empty()
+  claim identical(self, World { ..old self, held: nodes })
 
-  (@is_held, @dragged) = (true, dragged)
+  @held = nodes
 }
 
+pub fn World.is_held(self) -> Bool { not @held.is_empty() }
+
 pub fn World.let_go(edit self) {
-  claim not @is_held
+  claim not @is_held()
     and only_hastens(old @network, @network)
     and @network.taken == old @network.taken
 
-  if not @is_held { return }
-  (@is_held, @dragged) = (false, [])
+  if not @is_held() { return }
+  @held = []
   @trade_routes()
 }
 
@@ -282,7 +285,7 @@ fn World.begin_beat(edit self) {
   spec before = old @network
   claim only_hastens(before, @network) and @network.is_booked_up()
   claim has_fresh_ids(before, @network)
-  claim if before.has_no_faster_route() { @is_held or @network.has_no_faster_route() }
+  claim if before.has_no_faster_route() { @is_held() or @network.has_no_faster_route() }
 
   older = copy @network.tiles
   @take_pictures()
@@ -360,10 +363,10 @@ fn World.trade_routes(edit self, first: Size = 0) {
   claim only_hastens(old @network, @network) and @network.taken == old @network.taken
   claim if (old @network).is_booked_up() { @network.is_booked_up() }
   claim if (old @network).are_on_fastest_routes(first) {
-    @is_held or @network.has_no_faster_route()
+    @is_held() or @network.has_no_faster_route()
   }
 
-  if @is_held { return }
+  if @is_held() { return }
   var from = first
   while @offer_trades(from) {
     @book_routes()

@@ -92,7 +92,7 @@ fn crowded() -> World {
 test "a drag in the most crowded sky doesn't take seconds for each frame" {
   set_time_limit(30s)
   var world = crowded()
-  world.hold()
+  world.hold([harbor])
   for frame in 0..10 {
     move(edit world, harbor, Orbit.grounded((89 - frame) * degree, 0))
     expect world.network.tiles.count(tile => tile.has_route()) >= 64
@@ -111,9 +111,10 @@ test "a drag of any satellite is quick, wherever the fleet is bunched" {
 
     sky.place(harbor, Orbit.grounded(dice.below(180) * degree, 0))
     var world = run_for(sky, 8)
-    world.hold()
     for _ in 0..3 {
-      move(edit world, dice.below(harbor), circling(15_000, 235 + dice.below(70)))
+      node: Node = dice.below(harbor)
+      world.hold([node])
+      move(edit world, node, circling(15_000, 235 + dice.below(70)))
     }
 
     expect world.network.tiles.size >= 64

@@ -176,7 +176,7 @@ fn Watch.take_step(edit self, edit history: History, step: Step) {
       history.end_change(@world.network.sky)
     }
     :grab(who) => if @find(who) is some(node) {
-      @world.hold(dragged: [node])
+      @world.hold([node])
       @dragged = node
     }
     :let_go => {

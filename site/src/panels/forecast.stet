@@ -6,13 +6,11 @@ import ../session
 import ./chart { Chart }
 
 pub view ForecastPanel() {
-  live is_dragging = session.world.is_held
-
   <section class="forecast" aria-label="Forecast">
     <header>
       <h2>"The coming day"</h2>
       <p role="status">
-        if @is_dragging {
+        if session.world.is_held() {
           "Waits until you let go"
         } else if session.forecast is none {
           "Working it out…"
