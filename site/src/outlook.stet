@@ -4,9 +4,6 @@ import ./day { Day, day_beats }
 import ./orbits { Beat, moments_per_beat }
 import ./world { World, only_retires }
 
-// A change that begins less than this long after the last one ended is part of it.
-const pause_between_changes = 2s
-
 // After a change, `unchanged` is what the same beats would have brought without it.
 pub data Forecast { day: Day, unchanged: Day? }
 
@@ -24,11 +21,9 @@ pub type Outlook {
   pub readonly unchanged: World? = none,
   pub readonly forecast: Forecast? = none,
   pub readonly is_changing: Bool = false,
-  change_ended: MonotonicTime? = none,
 }
   claim if @is_changing { @forecast is none and @unchanged is not none }
   claim if @forecast is some(shown) { shown.starts_from(@start) }
-  claim if @change_ended is not none { @unchanged is not none }
   // Whatever makes another forecast due takes the last one off show, and gives out a new number.
   claim every method {
     if @number == old @number {
@@ -78,46 +73,32 @@ pub fn Outlook.pass(edit self, edit world: World, moments: Size) {
   world.pass(until - world.moment())
 }
 
-// Whether a change that begins at this time is part of the last one.
-pub fn Outlook.is_sequel(self, time: MonotonicTime) -> Bool {
-  claim result == (@change_ended is some(ended) and time - ended < 2s)
-
-  @change_ended is some(ended) and time - ended < pause_between_changes
-}
-
-// `world` is as the change found it.
-pub fn Outlook.begin_change(edit self, world: World, time: MonotonicTime) {
+// `world` is as the change found it. A sequel is part of the change before it.
+pub fn Outlook.begin_change(edit self, world: World, is_sequel: Bool) {
   require not @is_changing
-  claim @is_changing
-  claim if old @change_ended is some(ended) and time - ended < 2s {
-    identical(@unchanged, old @unchanged)
-  } else {
-    identical(@unchanged, some(world))
-  }
+  proved require not is_sequel or @unchanged is not none
+  claim @is_changing and identical(@unchanged, if is_sequel { old @unchanged } else { some(world) })
 
-  if not @is_sequel(time) { @unchanged = world }
+  if not is_sequel { @unchanged = world }
   @number += 1
   @forecast = none
   @is_changing = true
 }
 
 // `world` is as the change left it.
-pub fn Outlook.end_change(edit self, world: World, time: MonotonicTime) {
+pub fn Outlook.end_change(edit self, world: World) {
   require @is_changing
-  claim identical(@start, world) and identical(@unchanged, old @unchanged)
-  claim @change_ended == time and not @is_changing
+  claim identical(@start, world) and identical(@unchanged, old @unchanged) and not @is_changing
 
   @number += 1
   @start = world
   @is_changing = false
-  @change_ended = time
 }
 
-// An undo is judged by itself, and the next change is no sequel, however soon it comes.
+// An undo is compared with not undoing.
 pub fn Outlook.note_undo(edit self, before: World, after: World) {
   require not @is_changing
   claim identical(@start, after) and identical(@unchanged, some(before)) and @forecast is none
-  claim every time: MonotonicTime { not @is_sequel(time) }
 
   self = Outlook { number: @number + 1, start: after, unchanged: before }
 }

@@ -1,12 +1,12 @@
 // The world that's on the page, its forecast, and the changes that can be undone.
 import worker
 import ./builder { Placing }
+import ./changes { Changes }
 import ./constellations { Constellation }
 import ./day { Day, day_beats }
 import ./fleet { Node, Role }
-import ./history { History }
 import ./orbits { Angle, moments_per_beat }
-import ./outlook { Forecast, Outlook, left_until }
+import ./outlook { Forecast, left_until }
 import ./sky { Sky }
 import ./world { World, beat_seconds }
 
@@ -21,8 +21,7 @@ pub table Pace | label: Str | factor: F64 {
 
 pub var constellation = Constellation.loom
 pub var world = started(:loom)
-var outlook = Outlook(@world)
-var history = History()
+var changes = Changes(@world)
 pub var pace = Pace.steady
 pub var is_paused = false
 var chosen: Node? = fleet.with_role(:station).first()
@@ -46,8 +45,7 @@ fn started(constellation: Constellation) -> World {
 pub fn restart(constellation: Constellation) {
   @constellation = constellation
   @world = started(constellation)
-  @outlook.renew(@world)
-  @history = History()
+  @changes.forget(@world)
   @chosen = @world.network.sky.placed().last()?.0
 }
 
@@ -62,7 +60,7 @@ pub fn pass(seconds: F64) {
   due = @moments_owed + beats * F64(moments_per_beat)
   moments = (due + 0.5).floor()  // `round` would take -0.5 to -1.
   @moments_owed = due - moments
-  @outlook.pass(edit @world, moments.to_int_clamped())
+  @changes.outlook.pass(edit @world, moments.to_int_clamped())
 }
 
 pub fn toggle_pause() { @is_paused = not @is_paused }
@@ -81,50 +79,24 @@ pub fn select_next() {
   @chosen = nodes.first_where(node => node > current) else nodes.first()
 }
 
-// Every change to the sky goes through here, so that the forecast and the history hear of it.
-fn change(step: fn(edit World)) {
-  if @world.is_held() { return step(edit @world) }
-  (before, began) = (copy @world, Clock.monotonic())
-  step(edit @world)
-  if @world.network.sky == before.network.sky { return }
-  begin_change(before, began)
-  end_change()
-}
-
-fn begin_change(before: World, time: MonotonicTime) {
-  @history.begin_change(before.network.sky, @outlook.is_sequel(time))
-  @outlook.begin_change(before, time)
-}
-
-fn end_change() {
-  @history.end_change(@world.network.sky)
-  @outlook.end_change(@world, Clock.monotonic())
-}
+fn change(step: fn(edit World)) { @changes.make(edit @world, step) }
 
 // Returns false if the fleet has no more of this role.
 pub fn add(role: Role, radius: Int, angle: Angle) -> Bool {
   var added: Node? = none
   change((edit it) => added = builder.add(edit it, role, radius, angle))
   node = added else return false
-  @history.note_added(node)
   @chosen = node
   true
 }
 
-// Tiles don't trade their routes while the world is held, so even holding it still is a change.
 pub fn hold(nodes: List<Node>) {
   proved require not nodes.is_empty()
 
-  if @world.is_held() { return }
-  begin_change(@world, Clock.monotonic())
-  @world.hold(nodes)
+  @changes.hold(edit @world, nodes)
 }
 
-pub fn let_go() {
-  if not @world.is_held() { return }
-  @world.let_go()
-  end_change()
-}
+pub fn let_go() { @changes.let_go(edit @world) }
 
 pub fn move(node: Node, radius: Int, angle: Angle, placing: Placing) {
   change((edit it) => builder.put(edit it, node, radius, angle, placing: placing))
@@ -149,17 +121,13 @@ pub fn retire_selected() {
 }
 
 // Whether there's a change to take back.
-pub live has_changes = not @history.is_empty()
+pub live has_changes = not @changes.is_empty()
 
-pub fn undo() {
-  before = copy @world
-  @history.undo(edit @world)
-  @outlook.note_undo(before, @world)
-}
+pub fn undo() { @changes.undo(edit @world) }
 
 // ## The forecast
 
-pub live forecast = @outlook.forecast
+pub live forecast = @changes.outlook.forecast
 
 // No figure on show belongs to an earlier sky, or to a day that's over.
 tested claim if @forecast is some(shown) {
@@ -177,12 +145,12 @@ fn is_same_but_for_retired(take before: Sky, after: Sky) -> Bool {
 }
 
 task work_out_forecast {
-  run while not @outlook.is_changing
-  restart on @outlook.number
+  run while not @changes.outlook.is_changing
+  restart on @changes.outlook.number
 
   // A key that's held down would start and stop a worker for each of its repeats.
   await sleep(100ms)
-  (number, start, unchanged) = (@outlook.number, @outlook.start, @outlook.unchanged)
+  (number, start, unchanged) = (@changes.outlook.number, @changes.outlook.start, @changes.outlook.unchanged)
   eve = start.network.now
   (coming, otherwise) = await all(
     () => await in_worker(() => Day(start)),
@@ -192,17 +160,17 @@ task work_out_forecast {
       none
     },
   )
-  @outlook.accept(number, Forecast { day: coming, unchanged: otherwise })
+  @changes.outlook.accept(number, Forecast { day: coming, unchanged: otherwise })
 }
 
 // A change can go on for minutes, and its forecast shouldn't have all of them to run through first.
 task catch_up {
-  run while @outlook.is_lagging(@world.network.now)
+  run while @changes.outlook.is_lagging(@world.network.now)
 
-  while @outlook.is_lagging(@world.network.now) and @outlook.unchanged is some(unchanged) {
+  while @changes.outlook.is_lagging(@world.network.now) and @changes.outlook.unchanged is some(unchanged) {
     from = copy unchanged
     later = await in_worker(() => left_until(from, from.network.now + day_beats))
-    @outlook.catch_up(from, later)
+    @changes.outlook.catch_up(from, later)
   }
 }
 
