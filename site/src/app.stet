@@ -18,6 +18,8 @@ import ./panels/controls { Controls, Title }
 import ./panels/forecast { ForecastPanel }
 import ./panels/help { Help }
 import ./panels/inspector { Inspector }
+import ./playback
+import ./selection
 import ./session
 
 // Nothing on the page starts again, unless there's nothing to lose or the person has agreed to it.
@@ -52,7 +54,7 @@ task play {
     now = await Window.next_frame()
 
     // A hidden tab gets no frames, so the gap is limited.
-    session.pass((now - last_frame).clamp(0.0, 250.0) / 1000.0)
+    playback.pass((now - last_frame).clamp(0.0, 250.0) / 1000.0)
     last_frame = now
     hand.keep_up()
     following.keep_up()
@@ -68,7 +70,7 @@ task play {
 
 fn highlights() -> Highlights {
   Highlights {
-    selected: session.selected,
+    selected: selection.selected,
     lit_ring: hand.lit_ring(),
     ghost: hand.ghost(),
     story: following.followed,

@@ -3,7 +3,8 @@ import widgets/shortcuts { Command }
 import ./following
 import ./hand
 import ./orbits { degree }
-import ./session
+import ./playback
+import ./selection
 
 pub type Order =
   | pause
@@ -55,15 +56,15 @@ pub fn show_help(is_shown: Bool) { @shows_help = is_shown }
 pub fn hear(event: KeyEvent) {
   order = @listener.press(event, all) else return
   match order {
-    :pause => session.toggle_pause()
-    :pace => session.next_pace()
-    :next => session.select_next()
-    :raise => session.nudge(height_step, 0)
-    :lower => session.nudge(-height_step, 0)
-    :back => session.nudge(0, -angle_step)
-    :on => session.nudge(0, angle_step)
-    :reverse_orbit => session.reverse_selected()
-    :retire => session.retire_selected()
+    :pause => playback.toggle_pause()
+    :pace => playback.next_pace()
+    :next => selection.select_next()
+    :raise => selection.nudge(height_step, 0)
+    :lower => selection.nudge(-height_step, 0)
+    :back => selection.nudge(0, -angle_step)
+    :on => selection.nudge(0, angle_step)
+    :reverse_orbit => selection.reverse_orbit()
+    :retire => selection.retire()
     :launch => hand.add(hand.launching, launch_radius, 0)
     :build => hand.add(:station, orbits.planet_radius, 0)
     // There's no redo, so a key that's held a little too long mustn't take everything back.

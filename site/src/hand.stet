@@ -5,8 +5,9 @@ import widgets/toasts
 import ./builder { Placing }
 import ./draw/geometry { View }
 import ./draw/highlights { Ghost }
-import ./fleet { Role }
+import ./fleet { Node, Role }
 import ./orbits { Angle }
+import ./selection
 import ./session
 import ./targets { Target, angle_at, radius_at }
 
@@ -41,9 +42,10 @@ pub live cursor: Literal = match @target {
 pub fn lets_page_scroll() -> Bool { @gesture is :hovering or not @target.can_be_dragged() }
 
 // An undo could bring what was retired back under the pointer, so it waits for the whole drag.
-pub live can_undo = session.has_changes and not @is_dragging
+pub live can_undo = not session.changes.is_empty() and not @is_dragging
 
-pub fn has_work_to_lose() -> Bool { session.has_changes or @is_dragging }
+// Whether there's a change to take back, or one that's being made.
+pub fn has_work_to_lose() -> Bool { not session.changes.is_empty() or @is_dragging }
 
 pub fn undo() {
   if @can_undo { session.undo() }
@@ -61,7 +63,7 @@ pub fn press(event: PointerEvent) {
   @pointers.press(event)
   follow(event)
   @gesture = :pressing(@target)
-  if @target is :node(node) { session.select(node) }
+  if @target is :node(node) { selection.select(node) }
 }
 
 // A second finger is ignored while the first is down.
@@ -116,10 +118,11 @@ fn carry(placing: Placing) {
   nodes = @target.nodes_in(session.world.network.sky)
   if nodes.is_empty() { return session.let_go() }
   session.hold(nodes)
+  (radius, angle) = (radius_at(at), angle_at(at))
   if @target is :node(node) {
-    session.move(node, radius_at(at), angle_at(at), placing)
+    session.change((edit it) => builder.put(edit it, node, radius, angle, placing: placing))
   } else {
-    session.resize(nodes, radius_at(at))
+    session.change((edit it) => builder.resize(edit it, nodes, radius))
   }
 }
 
@@ -133,13 +136,17 @@ fn role_to_add(target: Target) -> Role? {
 
 fn tap() {
   at = @place else return
-  if @target is :nothing { session.select(none) }
+  if @target is :nothing { selection.select(none) }
   role = role_to_add(@target) else return
   add(role, radius_at(at), angle_at(at))
 }
 
 pub fn add(role: Role, radius: Int, angle: Angle) {
-  if not session.add(role, radius, angle) {
+  var added: Node? = none
+  session.change((edit it) => added = builder.add(edit it, role, radius, angle))
+  if added is not none {
+    selection.select(added)
+  } else {
     toasts.show("Every {role.name} is in use. Retire one to add another.")
   }
 }
@@ -154,7 +161,7 @@ pub fn ghost() -> Ghost? {
 }
 
 // The ring that a drag would resize, or is resizing, by one of its satellites.
-pub fn lit_ring() -> fleet.Node? {
+pub fn lit_ring() -> Node? {
   match @target {
     :ring(ring) => ring.nodes.first()
     else => none

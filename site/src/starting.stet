@@ -3,6 +3,7 @@ import widgets/dialog
 import ./constellations { Constellation }
 import ./following
 import ./hand
+import ./selection
 import ./session
 
 pub action start_again(constellation: Constellation) {
@@ -21,5 +22,6 @@ pub action start_again(constellation: Constellation) {
 
   hand.forget()
   session.restart(constellation)
+  selection.reset()
   following.forget()
 }

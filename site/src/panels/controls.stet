@@ -5,7 +5,8 @@ import ../commands
 import ../constellations { Constellation }
 import ../fleet { Role }
 import ../hand
-import ../session { Pace }
+import ../playback { Pace }
+import ../session
 import ../starting
 
 live current_advice = advice.for_network(session.network)
@@ -73,15 +74,15 @@ view Launcher(role: Role, label: Str) {
 }
 
 view Playback() {
-  live label = if session.is_paused { "Play" } else { "Pause" }
+  live label = if playback.is_paused { "Play" } else { "Pause" }
 
   <div class="playback">
-    <button class="icon" aria-label={@label} data-tip={@label} on.click={session.toggle_pause()}>
-      <Icon name={if session.is_paused { icons.play } else { icons.pause }}/>
+    <button class="icon" aria-label={@label} data-tip={@label} on.click={playback.toggle_pause()}>
+      <Icon name={if playback.is_paused { icons.play } else { icons.pause }}/>
     </button>
     <div class="segmented" role="group" aria-label="Pace">
       for pace in Pace.all {
-        <button aria-pressed={session.pace == pace} on.click={session.set_pace(pace)}>
+        <button aria-pressed={playback.pace == pace} on.click={playback.set_pace(pace)}>
           {pace.label}
         </button>
       }

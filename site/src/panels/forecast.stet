@@ -1,7 +1,9 @@
 // The panel that forecasts the coming day.
 import ../day { Day }
 import ../fleet { Node }
+import ../forecasting
 import ../outlook { Forecast }
+import ../selection
 import ../session
 import ./chart { Chart }
 
@@ -12,7 +14,7 @@ pub view ForecastPanel() {
       <p role="status">
         if session.world.is_held() {
           "Waits until you let go"
-        } else if session.forecast is none {
+        } else if forecasting.forecast is none {
           "Working it out…"
         }
       </p>
@@ -21,11 +23,11 @@ pub view ForecastPanel() {
       for measure in Measure.all { <Figure measure={measure}/> }
     </dl>
     <div class="chart">
-      if session.forecast is some(forecast) { <Chart forecast={forecast}/> }
+      if forecasting.forecast is some(forecast) { <Chart forecast={forecast}/> }
     </div>
     <p class="extremes">
-      <Extreme title="Fullest" node={session.forecast?.day.fullest()}/>
-      <Extreme title="Idlest" node={session.forecast?.day.idlest()}/>
+      <Extreme title="Fullest" node={forecasting.forecast?.day.fullest()}/>
+      <Extreme title="Idlest" node={forecasting.forecast?.day.idlest()}/>
     </p>
   </section>
 }
@@ -33,7 +35,7 @@ pub view ForecastPanel() {
 view Extreme(title: Str, node: Node?) {
   <span>
     if node is some(named) {
-      <button class="plain" on.click={session.select(named)}>
+      <button class="plain" on.click={selection.select(named)}>
         "{title} "
         <u class="role-{fleet.role(named).name}">{fleet.name(named)}</u>
       </button>
@@ -72,11 +74,13 @@ fn Measure.difference(self, forecast: Forecast) -> Int? {
 }
 
 view Figure(measure: Measure) {
-  live difference = measure.difference(try session.forecast)
+  live difference = measure.difference(try forecasting.forecast)
 
   <div>
     <dt>{measure.label}</dt>
-    <dd class="figure">{session.forecast.map(forecast => measure.figure(forecast.day)) else ""}</dd>
+    <dd class="figure">
+      {forecasting.forecast.map(forecast => measure.figure(forecast.day)) else ""}
+    </dd>
     <dd class="difference">
       if @difference == 0 {
         "same"

@@ -4,8 +4,10 @@ import icons { Icon }
 import ../day { Work }
 import ../draw/loom
 import ../fleet { Node }
+import ../forecasting
 import ../orbits { Orbit }
 import ../schedule { Link, span }
+import ../selection
 import ../session
 import ../wording
 
@@ -25,7 +27,7 @@ pub view Inspector() {
     style.--tallest="{@tallest}px"
     on.mount={watch(element)}
   >
-    if session.selected is some(node) {
+    if selection.selected is some(node) {
       <Heading node={node}/>
       <Prospect node={node}/>
       <Timetable node={node}/>
@@ -53,7 +55,7 @@ view Heading(node: Node) {
         class="icon ghost"
         aria-label="Reverse its orbit"
         data-tip="Reverse its orbit"
-        on.click={session.reverse_selected()}
+        on.click={selection.reverse_orbit()}
       >
         <Icon name={icons.arrow_left_right}/>
       </button>
@@ -63,7 +65,7 @@ view Heading(node: Node) {
       aria-label="Retire"
       data-tip="Retire"
       disabled={@is_retiring}
-      on.click={session.retire_selected()}
+      on.click={selection.retire()}
     >
       <Icon name={icons.trash_2}/>
     </button>
@@ -82,7 +84,7 @@ fn describe(node: Node, orbit: Orbit) -> Text {
 
 view Prospect(node: Node) {
   <p class="prospect">
-    if session.forecast is some(forecast) {
+    if forecasting.forecast is some(forecast) {
       "In the coming day it will {doings(node, forecast.day.work[node])}."
     } else {
       "Its forecast isn't ready yet."
@@ -126,7 +128,7 @@ view Track(link: Link) {
   <div class="track" class.idle={link.windows.is_empty()}>
     <button
       class="plain role-{fleet.role(link.partner).name}"
-      on.click={session.select(link.partner)}
+      on.click={selection.select(link.partner)}
     >
       {@name}
     </button>
