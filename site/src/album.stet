@@ -1,7 +1,8 @@
-// The sunsets that are being gathered on the ground, and the story of each of their tiles.
+// The sunsets that are being gathered on the ground, with each tile's journey filed by its id.
 import random
 import ./fleet { Node }
-import ./orbits { Beat, Instant, Orbit, moments_per_beat }
+import ./journeys { Hop, Journey, Ride }
+import ./orbits { Beat, Instant }
 
 pub const columns = 48
 pub const rows = 8
@@ -10,38 +11,8 @@ pub const tiles_per_sunset = columns * rows
 // A finished panorama stays on show for this many beats.
 pub const admiring_beats = 22
 
-// A tile may be stranded for hours, so only the last minute of a wait is kept.
-const longest_wait = 150 * moments_per_beat
-
-// A hop that was completed. It keeps the two orbits, since they may be moved afterward. `moment` is
-// one in its beat at which the two ends were on them.
-pub data Hop {
-  tile: Size,
-  beat: Beat,
-  moment: Instant,
-  from: Node,
-  to: Node,
-  from_orbit: Orbit,
-  to_orbit: Orbit,
-}
-
-// A time for which a tile was carried along one orbit.
-pub data Ride { orbit: Orbit, from: Instant, until: Instant }
-
 // A tile's place in a panorama, counted from the top left.
 pub data Cell { sunset: Int, column: Int, row: Int }
-
-// `wait` has its rides since its last hop, and `rides` has the earlier ones.
-pub data Journey {
-  tile: Size,
-  cell: Cell,
-  camera: Node,
-  taken: Beat,
-  hops: List<Hop> = [],
-  rides: List<Ride> = [],
-  wait: List<Ride> = [],
-  landed: Beat? = none,
-}
 
 // `sunset` is the panorama on show. `journeys` has its tiles, and then those of the next, in the
 // order of their ids. `fastest` is the fewest beats that a panorama has taken to come down.
@@ -106,44 +77,18 @@ pub fn Album.wants_tiles(self) -> Bool { @journeys.size < 2 * tiles_per_sunset }
 pub fn Album.note_capture(edit self, tile: Size, camera: Node, beat: Beat) {
   require @index_of(tile) == @journeys.size
 
-  @journeys.push(Journey { tile, cell: cell_of(tile), camera, taken: beat })
+  @journeys.push(Journey { tile, camera, taken: beat })
 }
 
 pub fn Album.note_ride(edit self, tile: Size, ride: Ride) {
-  edit wait = @journeys[@index_of(tile)].wait
-  if wait.last() is some(last) and last.orbit == ride.orbit and last.until == ride.from {
-    wait[wait.size - 1] = Ride { ..ride, from: last.from }
-  } else {
-    wait.push(ride)
-  }
+  @journeys[@index_of(tile)].note_ride(ride)
 }
 
 pub fn Album.trim_wait(edit self, tile: Size, now: Instant) {
-  edit wait = @journeys[@index_of(tile)].wait
-  oldest = now - longest_wait
-  while not wait.is_empty() and wait[0].until <= oldest { _ = wait.remove(0) }
-  if wait.first() is some(first) and first.from < oldest {
-    wait[0] = Ride { ..first, from: oldest }
-  }
+  @journeys[@index_of(tile)].trim_wait(now)
 }
 
-// A tile is at both ends of its hop for the whole beat, so its way leaves the sender at the hop's
-// moment, and goes on with the receiver.
-pub fn Album.note_hop(edit self, hop: Hop) {
-  edit journey = @journeys[@index_of(hop.tile)]
-  for ride in journey.wait {
-    if ride.from < hop.moment {
-      journey.rides.push(Ride { ..ride, until: min(ride.until, hop.moment) })
-    }
-  }
-
-  journey.hops.push(hop)
-  journey.wait = []
-  if not fleet.is_station(hop.to) {
-    until = (hop.beat + 1) * moments_per_beat
-    journey.wait.push(Ride { orbit: hop.to_orbit, from: hop.moment, until })
-  }
-}
+pub fn Album.note_hop(edit self, hop: Hop) { @journeys[@index_of(hop.tile)].note_hop(hop) }
 
 pub fn Album.note_landing(edit self, tile: Size, beat: Beat) {
   @journeys[@index_of(tile)].landed = beat

@@ -78,7 +78,7 @@ test "each hop has a beam, which is brighter behind its tile, and an idle link i
   var probe = Probe()
   probe.play(2)
   (sky, hops) = (probe.twin.network.sky, probe.twin.hops())
-  followed = story.of(probe.twin, story.most_eventful(probe.twin) else 0)?.hops else []
+  followed = story.of(probe.twin, story.most_eventful(probe.twin) else 0)?.hops() else []
   expect hops.size > 5
   for hop in hops {
     (from, to) = (probe.place(hop.from), probe.place(hop.to))

@@ -1,56 +1,45 @@
-// The whole of one tile's journey: the hops that it has made, and those that are booked for it.
-import ./album { Cell, Hop, Ride }
+// The whole of one tile's way down: its journey so far, and the hops that are booked for it.
+import ./album { Cell }
 import ./fleet { Node }
+import ./journeys { Hop, Journey }
 import ./orbits { Beat }
 import ./world { World }
 
-// `lands` is the beat in which it reached the ground or is due to, and is none if it has no route.
-pub data Story {
-  tile: Size,
-  cell: Cell,
-  camera: Node,
-  taken: Beat,
-  hops: List<Hop>,
-  rides: List<Ride>,
-  lands: Int?,
-}
+// `booked` begins with any hop that's under way. `lands` is the beat in which the tile reached the
+// ground or is due to, and is none if it has no route.
+pub data Story { journey: Journey, booked: List<Hop>, lands: Int? }
 
-// A node that holds the tile on its way, and the number of beats that it waits there.
-pub data Stay { node: Node, wait: Int, is_current: Bool }
+// A node that holds the tile on its way.
+pub data Stay { node: Node, waiting_beats: Int, is_current: Bool }
 
 pub fn of(world: World, id: Size) -> Story? {
   journey = try world.album.journey(id)
-  var hops = journey.hops, lands: Int? = journey.landed.map(beat => Int(beat))
+  var booked = List<Hop>(), lands: Int? = journey.landed.map(beat => Int(beat))
   if world.network.tiles.first_where(tile => tile.id == id) is some(tile) {
     for beat in world.network.now..tile.ends() {
-      if tile.is_hopping(beat) { hops.push(world.hop(tile, beat)) }
+      if tile.is_hopping(beat) { booked.push(world.hop(tile, beat)) }
     }
 
     if tile.has_route() { lands = tile.ends() }
   }
 
-  rides = journey.rides + journey.wait
-  Story {
-    tile: id,
-    cell: journey.cell,
-    camera: journey.camera,
-    taken: journey.taken,
-    hops,
-    rides,
-    lands,
-  }
+  Story { journey, booked, lands }
 }
+
+pub fn Story.cell(self) -> Cell { album.cell_of(@journey.tile) }
+
+pub fn Story.hops(self) -> List<Hop> { @journey.hops + @booked }
 
 // The beat in which a tile is taken doesn't count as a wait, since no tile can leave in it.
 pub fn Story.stays(self, now: Beat) -> List<Stay> {
-  var stays = List<Stay>(), node = @camera, arrived: Int = @taken
-  for hop in @hops {
-    wait = hop.beat - max(arrived, @taken + 1)
-    stays.push(Stay { node, wait, is_current: arrived <= now <= hop.beat })
+  var stays = List<Stay>(), node = @journey.camera, arrived: Int = @journey.taken
+  for hop in @hops() {
+    waiting_beats = hop.beat - max(arrived, @journey.taken + 1)
+    stays.push(Stay { node, waiting_beats, is_current: arrived <= now <= hop.beat })
     (node, arrived) = (hop.to, hop.beat + 1)
   }
 
-  stays.push(Stay { node, wait: 0, is_current: arrived <= now })
+  stays.push(Stay { node, waiting_beats: 0, is_current: arrived <= now })
   stays
 }
 

@@ -24,7 +24,8 @@ test "a story is the same before, during and after the journey, but for who has 
     story = of(ferry_ride(beat), 0) else panic("the first tile hasn't been taken")
     stays = story.stays(beat)
     expect story.lands == 36
-    expect stays.map(stay => (stay.node, stay.wait)) == [(iris, 0), (swift, 32), (harbor, 0)]
+    expect stays.map(stay => (stay.node, stay.waiting_beats))
+      == [(iris, 0), (swift, 32), (harbor, 0)]
     expect stays.filter(stay => stay.is_current).map(stay => stay.node) == [holder]
   }
 }
@@ -32,7 +33,7 @@ test "a story is the same before, during and after the journey, but for who has 
 test "a tile that hasn't been taken has no story" { expect of(ferry_ride(1), 2) is none }
 
 test "a route is shortened from the middle, round whoever has the tile" {
-  stays = List.filled_by(7, node => Stay { node, wait: 0, is_current: node == 3 })
+  stays = List.filled_by(7, node => Stay { node, waiting_beats: 0, is_current: node == 3 })
   shown = [2, 3, 5, 6, 7].map(
     kept => abridged(stays, kept).map(stay => stay.map(it => "{it.node}") else "…").join("")
   )

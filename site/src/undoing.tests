@@ -1,5 +1,6 @@
 // Undoing, as it's done on the page.
 import test_tabs { BrowserTab, becomes_true, css, open_tab, wait }
+import ./album
 import ./builder
 import ./testing/probe { Probe, polar }
 import ./testing/tabs { figures, forecast, landed, next_contacts, open_still_page, selected }
@@ -135,7 +136,8 @@ test "what landed at a station stays landed when the station is taken away" {
   )
   expect at_meadow.size > 20
   for journey in at_meadow {
-    color = probe.ground_color(F64(journey.cell.column) + 0.25, F64(journey.cell.row) + 0.25)
+    cell = album.cell_of(journey.tile)
+    color = probe.ground_color(F64(cell.column) + 0.25, F64(cell.row) + 0.25)
     expect color.r + color.g + color.b > 90
   }
 }

@@ -1,6 +1,7 @@
 // The running world. On each beat it completes the hops, takes pictures and books routes for them.
-import ./album { Album, Hop, Ride }
+import ./album { Album }
 import ./fleet { Node }
+import ./journeys { Hop, Ride }
 import ./network { Network }
 import ./orbits { Beat, Instant, Orbit, degree, moments_per_beat }
 import ./sky { Sky }
@@ -22,7 +23,7 @@ pub const afterglow_beats = 30
 pub data Cut { hop: Hop, moment: Instant }
 
 // `part` is the number of moments that have passed in the present beat. `held` has the nodes that a
-// drag has hold of. `changed` is when the sky was last changed.
+// drag has hold of. `last_change` is when the sky was last changed.
 pub type World {
   pub readonly network: Network,
   pub readonly album: Album = Album(),
@@ -30,7 +31,7 @@ pub type World {
   pub readonly recent_cuts: List<Cut> = [],
   pub readonly part: Int = 0,
   held: List<Node> = [],
-  changed: Instant = 0,
+  last_change: Instant = 0,
 }
   // Only time adds to a tile's journey, so no change to the sky can redraw one.
   claim every pub method except [pass] { identical(@album, old @album) }
@@ -185,7 +186,7 @@ pub fn World.change_sky(edit self, sky: Sky) {
   if sky == @network.sky { return }
   before = @hops()
   if not @network.rearrange(sky) { panic("a node can only be removed by retiring it") }
-  @changed = @moment()
+  @last_change = @moment()
   @remove_retired()
   @book_routes()
   @trade_routes()
@@ -239,7 +240,10 @@ pub fn World.hop(self, tile: Tile, beat: Beat) -> Hop {
   (from, to) = (tile.holder(beat), tile.holder(beat + 1))
   from_orbit = @network.sky.orbit(from) else panic("a beam has no sender")
   to_orbit = @network.sky.orbit(to) else panic("a beam has no receiver")
-  moment = max(beat * moments_per_beat + moments_per_beat / 2, @changed)
+
+  // A hop is drawn at the middle of its beat. But if the sky was changed after that, its ends may
+  // not have been on these orbits until then.
+  moment = max(beat * moments_per_beat + moments_per_beat / 2, @last_change)
   Hop { tile: tile.id, beat, moment, from, to, from_orbit, to_orbit }
 }
 

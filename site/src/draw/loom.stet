@@ -1,7 +1,8 @@
 // The beams. Open links are the warp, and each tile that crosses one leaves a thread of its color.
 import shading { Rgb, Vec2, exp, rgb, smoothstep }
-import ../album { Hop }
+import ../album
 import ../fleet
+import ../journeys { Hop }
 import ../orbits { Instant, moments_per_beat }
 import ../world { Cut, World, afterglow_beats }
 import ./craft { antenna }

@@ -3,7 +3,8 @@ import browser
 import gpu
 import graphics { Frame, RenderPass, Texture }
 import shading { Camera2d, Quad, Rgb, Vec2, exp, rgb, smoothstep, vec2 }
-import ../album { Cell, Journey, columns, rows }
+import ../album { Cell, columns, rows }
+import ../journeys { Journey }
 import ../world { World }
 import ./geometry { View, outside_box }
 import ./lights { Circle, Lights }
@@ -35,7 +36,8 @@ data Slot { center: Vec2, color: Rgb, age: F32 }
 
 fn Slot.new(journey: Journey, world: World) -> Slot {
   age = if journey.landed is some(beat) { world.beats_since(beat) } else { -1 }
-  Slot { center: center_of(journey.cell), color: sunset.tile_color(journey.cell), age }
+  cell = album.cell_of(journey.tile)
+  Slot { center: center_of(cell), color: sunset.tile_color(cell), age }
 }
 
 // The picture's unit is one tile.

@@ -73,7 +73,7 @@ test "a long wait is cut to its last minute, however often its holder is moved" 
     world.pass(7 * moments_per_beat)
   }
 
-  rides = story.of(world, 0)?.rides else []
+  rides = story.of(world, 0)?.journey.rides() else []
   expect rides.size == 22 and rides.sum(ride => ride.until - ride.from) == 150 * moments_per_beat
 }
 

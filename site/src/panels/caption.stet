@@ -79,8 +79,8 @@ view Route(told: Story) {
         if stop is some(stay) {
           <li class="role-{fleet.role(stay.node).name}" class.current={stay.is_current}>
             {fleet.name(stay.node)}
-            if stay.wait > 0 and @shows_waits {
-              <small>" waits {wording.seconds(stay.wait)}"</small>
+            if stay.waiting_beats > 0 and @shows_waits {
+              <small>" waits {wording.seconds(stay.waiting_beats)}"</small>
             }
           </li>
         } else {
@@ -93,12 +93,9 @@ view Route(told: Story) {
 }
 
 fn tile_name(story: Story, sunset_on_show: Int) -> Text {
-  name = "Tile {story.tile % album.tiles_per_sunset + 1}"
-  if story.cell.sunset == sunset_on_show {
-    name
-  } else {
-    "{name} of sunset {story.cell.sunset + 1}"
-  }
+  name = "Tile {story.journey.tile % album.tiles_per_sunset + 1}"
+  sunset = story.cell().sunset
+  if sunset == sunset_on_show { name } else { "{name} of sunset {sunset + 1}" }
 }
 
 fn outcome(story: Story, now: Int) -> Text {
@@ -106,6 +103,6 @@ fn outcome(story: Story, now: Int) -> Text {
   if lands > now {
     "lands in {wording.seconds(lands - now)}"
   } else {
-    "took {wording.seconds(lands - story.taken)}"
+    "took {wording.seconds(lands - story.journey.taken)}"
   }
 }

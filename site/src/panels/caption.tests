@@ -126,13 +126,13 @@ test "in any window, a route keeps its ends and its holder, and the pictures sta
   probe = Probe.paused(each(Constellation.loom, Constellation.necklace))
   stories = probe.twin.album.journeys
     .filter_map(journey => story.of(probe.twin, journey.tile))
-    .sorted_by(told => (told.hops.size, told.tile))
+    .sorted_by(told => (told.hops().size, told.journey.tile))
   for (width, height) in windows {
     probe.tab.resize(width, height)
-    probe.tap_tile(stories[0].tile)
+    probe.tap_tile(stories[0].journey.tile)
     pictures = probe.tab.bounding_boxes(css("canvas"))
     for told in stories[stories.size - 6..] {
-      probe.tap_tile(told.tile)
+      probe.tap_tile(told.journey.tile)
       check_route(probe, told)
       expect probe.tab.bounding_boxes(css("canvas")) == pictures
     }
