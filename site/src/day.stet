@@ -1,4 +1,5 @@
 // What a world will do in the coming day if it's left alone. A copy of it is run, and watched.
+import ./cameras
 import ./fleet { Node, node_count }
 import ./network { load }
 import ./orbits { Beat, moments_per_beat }
@@ -54,7 +55,7 @@ fn Day.note_start(edit self, world: World, first_new: Size) {
   for (node, _) in world.network.sky.placed() {
     if fleet.is_station(node) { continue }
     shots = tiles.count(tile => tile.id >= first_new and tile.holder(now) == node)
-    @work[node].missed += world.shots_tried(node) - shots
+    @work[node].missed += cameras.shots_tried(world.network, node) - shots
     if load(tiles, node, now) == fleet.memory(node) { @work[node].full_beats += 1 }
   }
 }

@@ -2,7 +2,8 @@
 // number, and one that's overtaken is thrown away when it comes.
 import ./day { Day, day_beats }
 import ./orbits { Beat, moments_per_beat }
-import ./world { World, only_retires }
+import ./specs { only_retires }
+import ./world { World }
 
 // After a change, `unchanged` is what the same beats would have brought without it.
 pub data Forecast { day: Day, unchanged: Day? }

@@ -1,20 +1,19 @@
 // The running world. On each beat it completes the hops, takes pictures and books routes for them.
 import ./album { Album }
+import ./cameras
 import ./fleet { Node }
 import ./journeys { Hop, Ride }
 import ./network { Network }
-import ./orbits { Beat, Instant, Orbit, degree, moments_per_beat }
+import ./orbits { Beat, Instant, moments_per_beat }
+import ./rounds
 import ./sky { Sky }
+import ./specs {
+  has_all_of, has_fresh_ids, has_no_idle_retiree, holds_a_tile, keeps_bookings, keeps_on,
+  moves_nothing, only_hastens, only_retires,
+}
 import ./tiles { Tile }
 
 pub const beat_seconds = F64(orbits.beat_milliseconds) / 1000.0
-
-// The sun is to the left and the planet turns clockwise, so it's always dusk at the top. A camera
-// can see the sunset from this far on either side.
-pub const dusk = 270 * degree
-pub const dusk_reach = 38 * degree
-
-const shots_per_beat = 2
 
 // Hops are remembered for this many beats, while their threads fade.
 pub const afterglow_beats = 30
@@ -66,6 +65,8 @@ pub fn World.beats_since(self, beat: Beat) -> F32 {
   F32(@moment() - beat * moments_per_beat) / F32(moments_per_beat)
 }
 
+// ## The beat
+
 pub fn World.pass(edit self, moments: Size) {
   spec before = old @network
   claim @network.now * moments_per_beat + @part
@@ -110,143 +111,7 @@ fn World.note_rides(edit self, from_part: Int, until_part: Int) {
   }
 }
 
-spec fn has_all_of(sky: Sky, other: Sky) -> Bool {
-  every node: Node { sky.has(node) or not other.has(node) }
-}
-
-// Each node is as it was, or else was retiring and has gone.
-pub spec fn only_retires(before: Sky, after: Sky) -> Bool {
-  every node: Node {
-    after.body(node) == before.body(node) or (before.is_retiring(node) and not after.has(node))
-  }
-}
-
-spec fn has_no_idle_retiree(network: Network) -> Bool {
-  every node: Node {
-    if network.sky.is_retiring(node) { holds_a_tile(network, node) }
-  }
-}
-
-spec fn holds_a_tile(network: Network, node: Node) -> Bool {
-  any tile in network.tiles { tile.holder(network.now) == node }
-}
-
-spec fn keeps_bookings(before: Network, after: Network) -> Bool {
-  every tile in before.tiles {
-    every later in after.tiles { later.id != tile.id or is_no_worse(tile, later) }
-  }
-}
-
-// A booking that has been kept so far is kept through the start of another beat.
-proof fn keeps_on(first: Network, second: Network, third: Network) {
-  require keeps_bookings(first, second) and first.taken <= second.taken
-  require only_hastens(second, third) and has_fresh_ids(second, third)
-  claim keeps_bookings(first, third)
-}
-
-// A tile that had a route has the same one, or one that lands sooner.
-spec fn is_no_worse(before: Tile, after: Tile) -> Bool {
-  not before.has_route() or after == before or (after.has_route() and after.ends() < before.ends())
-}
-
-// The time is the same, and so are the tiles in the sky and their holders.
-spec fn moves_nothing(before: Network, after: Network) -> Bool {
-  after.now == before.now
-    and after.landed == before.landed
-    and network.keeps_holders(before.tiles, after.tiles, before.now)
-}
-
-// It has done no more than book or take tiles.
-spec fn only_adds(before: Network, after: Network) -> Bool {
-  identical(after.sky, before.sky)
-    and moves_nothing(before, after)
-    and every i, tile in before.tiles {
-      if tile.has_route() { after.tiles[i] == tile }
-    }
-}
-
-// It has done no more than book or take tiles, or trade their routes for faster ones.
-spec fn only_hastens(before: Network, after: Network) -> Bool {
-  identical(after.sky, before.sky)
-    and moves_nothing(before, after)
-    and every i, tile in before.tiles { is_no_worse(tile, after.tiles[i]) }
-}
-
-// A new tile can't be mistaken for one that has landed.
-spec fn has_fresh_ids(before: Network, after: Network) -> Bool {
-  every i in before.tiles.size..after.tiles.size { after.tiles[i].id >= before.taken }
-}
-
-// Moves to a sky in which nodes have been added, moved or retired, and books every tile afresh.
-pub fn World.change_sky(edit self, sky: Sky) {
-  claim only_retires(sky, @network.sky)
-  claim moves_nothing(old @network, @network) and @network.taken == old @network.taken
-  claim if sky == old @network.sky { identical(self, old self) }
-
-  if sky == @network.sky { return }
-  before = @hops()
-  if not @network.rearrange(sky) { panic("a node can only be removed by retiring it") }
-  @last_change = @moment()
-  @remove_retired()
-  @book_routes()
-  @trade_routes()
-
-  after = @hops()
-  for hop in before {
-    if not after.any(other => other.tile == hop.tile) {
-      @recent_cuts.push(Cut { hop, moment: @moment() })
-    }
-  }
-}
-
-// While nodes are held, the sky changes on every frame. So tiles don't trade their routes until
-// those are let go, and rides aboard them aren't noted.
-pub fn World.hold(edit self, nodes: List<Node>) {
-  proved require not nodes.is_empty()
-  claim identical(self, World { ..old self, held: nodes })
-
-  @held = nodes
-}
-
-pub fn World.is_held(self) -> Bool { not @held.is_empty() }
-
-pub fn World.let_go(edit self) {
-  claim not @is_held()
-    and only_hastens(old @network, @network)
-    and @network.taken == old @network.taken
-
-  if not @is_held() { return }
-  @held = []
-  @trade_routes()
-}
-
-// The hops that are under way.
-pub fn World.hops(self) -> List<Hop> {
-  claim result.size
-    == @network.tiles.count(tile => tile.holder(@network.now) != tile.holder(@network.now + 1))
-  claim every hop in result {
-    hop.beat == @network.now
-      and @network.sky.orbit(hop.from) == hop.from_orbit
-      and @network.sky.orbit(hop.to) == hop.to_orbit
-      and orbits.beam_misses_planet(hop.from_orbit, hop.to_orbit, hop.beat)
-  }
-
-  now = @network.now
-  @network.tiles.filter(tile => tile.is_hopping(now)).map(tile => @hop(tile, now))
-}
-
-// The hop that's booked for a tile in this beat.
-pub fn World.hop(self, tile: Tile, beat: Beat) -> Hop {
-  (from, to) = (tile.holder(beat), tile.holder(beat + 1))
-  from_orbit = @network.sky.orbit(from) else panic("a beam has no sender")
-  to_orbit = @network.sky.orbit(to) else panic("a beam has no receiver")
-
-  // A hop is drawn at the middle of its beat. But if the sky was changed after that, its ends may
-  // not have been on these orbits until then.
-  moment = max(beat * moments_per_beat + moments_per_beat / 2, @last_change)
-  Hop { tile: tile.id, beat, moment, from, to, from_orbit, to_orbit }
-}
-
+// Completes the beat's hops, which lands some tiles.
 fn World.finish_beat(edit self) {
   for hop in @hops() {
     @album.note_hop(hop)
@@ -292,102 +157,88 @@ fn World.begin_beat(edit self) {
   claim if before.has_no_faster_route() { @is_held() or @network.has_no_faster_route() }
 
   older = copy @network.tiles
-  @take_pictures()
-  @book_routes()
+  cameras.take_pictures(edit @network, edit @album)
+  rounds.book_routes(edit @network)
 
   // New tiles only take room. So if the older ones are as they were, none of those can gain, and
   // searching for each of them on every beat would make a crowded sky stutter.
   is_unchanged = @network.tiles[..older.size] == older
   proof if is_unchanged { network.newcomers_open_nothing(before, @network) }
-  @trade_routes(first: if is_unchanged { older.size } else { 0 })
+  if not @is_held() {
+    rounds.trade_routes(edit @network, first: if is_unchanged { older.size } else { 0 })
+  }
 }
 
-fn sees_sunset(orbit: Orbit, moment: Instant) -> Bool {
-  orbits.swing(dusk, orbit.angle_at(moment)).abs() <= dusk_reach
+// ## Changing the sky
+
+// Moves to a sky in which nodes have been added, moved or retired, and books every tile afresh.
+pub fn World.change_sky(edit self, sky: Sky) {
+  claim only_retires(sky, @network.sky)
+  claim moves_nothing(old @network, @network) and @network.taken == old @network.taken
+  claim if sky == old @network.sky { identical(self, old self) }
+
+  if sky == @network.sky { return }
+  before = @hops()
+  if not @network.rearrange(sky) { panic("a node can only be removed by retiring it") }
+  @last_change = @moment()
+  @remove_retired()
+  rounds.book_routes(edit @network)
+  if not @is_held() { rounds.trade_routes(edit @network) }
+
+  after = @hops()
+  for hop in before {
+    if not after.any(other => other.tile == hop.tile) {
+      @recent_cuts.push(Cut { hop, moment: @moment() })
+    }
+  }
 }
 
-// How many pictures a node tries to take as the present beat begins.
-pub fn World.shots_tried(self, node: Node) -> Size {
-  orbit = @network.sky.orbit(node) else return 0
-  if fleet.role(node) != :camera or @network.sky.is_retiring(node) { return 0 }
-  if sees_sunset(orbit, @network.now * moments_per_beat) { shots_per_beat } else { 0 }
+// While nodes are held, the sky changes on every frame. So tiles don't trade their routes until
+// those are let go, and rides aboard them aren't noted.
+pub fn World.hold(edit self, nodes: List<Node>) {
+  proved require not nodes.is_empty()
+  claim identical(self, World { ..old self, held: nodes })
+
+  @held = nodes
 }
 
-fn World.take_pictures(edit self) {
-  claim only_adds(old @network, @network) and has_fresh_ids(old @network, @network)
+pub fn World.is_held(self) -> Bool { not @held.is_empty() }
+
+pub fn World.let_go(edit self) {
+  claim not @is_held()
+    and only_hastens(old @network, @network)
+    and @network.taken == old @network.taken
+
+  if not @is_held() { return }
+  @held = []
+  rounds.trade_routes(edit @network)
+}
+
+// ## Hops
+
+// The hops that are under way.
+pub fn World.hops(self) -> List<Hop> {
+  claim result.size
+    == @network.tiles.count(tile => tile.holder(@network.now) != tile.holder(@network.now + 1))
+  claim every hop in result {
+    hop.beat == @network.now
+      and @network.sky.orbit(hop.from) == hop.from_orbit
+      and @network.sky.orbit(hop.to) == hop.to_orbit
+      and orbits.beam_misses_planet(hop.from_orbit, hop.to_orbit, hop.beat)
+  }
 
   now = @network.now
-  for (node, _) in @network.sky.placed() {
-    for _ in 0..@shots_tried(node) {
-      tile = @network.taken
-      if @album.wants_tiles() and @network.capture(node) { @album.note_capture(tile, node, now) }
-    }
-  }
+  @network.tiles.filter(tile => tile.is_hopping(now)).map(tile => @hop(tile, now))
 }
 
-// A tile that's booked gives up the place that it had for good, which may open a route for an older
-// one that had none. So the offers go round until there's nothing more to gain.
-fn World.book_routes(edit self) {
-  claim only_adds(old @network, @network) and @network.taken == old @network.taken
-  claim @network.is_booked_up()
+// The hop that's booked for a tile in this beat.
+pub fn World.hop(self, tile: Tile, beat: Beat) -> Hop {
+  (from, to) = (tile.holder(beat), tile.holder(beat + 1))
+  from_orbit = @network.sky.orbit(from) else panic("a beam has no sender")
+  to_orbit = @network.sky.orbit(to) else panic("a beam has no receiver")
 
-  proof network.booked_up_if_no_station(@network)
-  if not @network.sky.has_station() { return }
-  var is_worth_a_round = true
-  while is_worth_a_round { is_worth_a_round = @offer_routes() }
-}
-
-// The oldest tiles choose first. If one has no route, the younger ones beside it wait with it.
-// Returns whether any tile was booked after another was refused.
-fn World.offer_routes(edit self) -> Bool {
-  claim only_adds(old @network, @network) and @network.taken == old @network.taken
-  claim result or @network.is_booked_up()
-
-  var cut_off = Set<Node>(), has_changed = false
-  for index in 0..@network.tiles.size {
-    invariant @network.tiles.size == old @network.tiles.size
-    invariant has_changed or every node in cut_off { @network.is_cut_off(node) }
-    invariant if has_changed { not cut_off.is_empty() }
-    invariant every tile in @network.tiles[..index] {
-      tile.has_route() or cut_off.has(tile.holder(@network.now + 1))
-    }
-
-    holder = @network.tiles[index].holder(@network.now + 1)
-    if not @network.is_waiting(@network.tiles[index]) or cut_off.has(holder) { continue }
-    if @network.book(index) { has_changed = not cut_off.is_empty() } else { cut_off.add(holder) }
-  }
-
-  proof if not has_changed { network.booked_up_if_cut_off(@network) }
-  has_changed
-}
-
-// A tile that's booked, or trades its route, frees room that another had to do without. So the
-// offers go round until none is taken. The first round leaves out the tiles before `first`.
-fn World.trade_routes(edit self, first: Size = 0) {
-  claim only_hastens(old @network, @network) and @network.taken == old @network.taken
-  claim if (old @network).is_booked_up() { @network.is_booked_up() }
-  claim if (old @network).are_on_fastest_routes(first) {
-    @is_held() or @network.has_no_faster_route()
-  }
-
-  if @is_held() { return }
-  var from = first
-  while @offer_trades(from) {
-    @book_routes()
-    from = 0
-  }
-}
-
-// Offers each booked tile a faster route, oldest first. Returns whether any took one.
-fn World.offer_trades(edit self, first: Size) -> Bool {
-  claim only_hastens(old @network, @network) and @network.taken == old @network.taken
-  claim result or identical(@network, old @network)
-  claim if not result and @network.are_on_fastest_routes(first) { @network.has_no_faster_route() }
-
-  var has_traded = false
-  for index in first..@network.tiles.size {
-    if @network.tiles[index].has_route() and @network.book(index) { has_traded = true }
-  }
-
-  has_traded
+  // A hop is drawn at the middle of its beat. But if the sky was changed after that, its ends may
+  // not have been on these orbits until then.
+  moment = max(beat * moments_per_beat + moments_per_beat / 2, @last_change)
+  Hop { tile: tile.id, beat, moment, from, to, from_orbit, to_orbit }
 }

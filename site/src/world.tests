@@ -1,5 +1,6 @@
 import random
 import ./constellations { Constellation }
+import ./orbits { Orbit, degree }
 import ./testing/worlds { circling, harbor, run_for }
 
 test "every constellation gets tiles down" {

@@ -1,10 +1,10 @@
 // What's behind everything: the stars, the sun's glare, the planet's shadow and the fan of dusk.
 import shading { Rgb, Vec2, abs, exp, floor, noise, rgb, sin, smoothstep, vec2 }
+import ../cameras
 import ../orbits
-import ../world
 import ./geometry { View }
 
-const dusk_reach = F32(orbits.radians(world.dusk_reach))
+const dusk_reach = F32(orbits.radians(cameras.dusk_reach))
 
 pub fn color_at(at: Vec2, view: View, seconds: F32) -> Rgb {
   // The sun is far off to the left, so the shadow runs straight to the right.
