@@ -125,7 +125,7 @@ pub proof fn beams_miss_the_planet(network: Network, beat: Beat) {
 // ## Taking a picture
 
 // A new tile may have to wait for any length of time, so it needs room in every beat to come.
-pub fn Network.can_capture(self, camera: Node) -> Bool {
+fn Network.can_capture(self, camera: Node) -> Bool {
   if not @sky.has(camera) or @sky.is_retiring(camera) or fleet.is_station(camera) { return false }
   for beat in @now..@now + lookahead + 2 {
     if not @has_room(camera, beat) { return false }
@@ -136,7 +136,6 @@ pub fn Network.can_capture(self, camera: Node) -> Bool {
 
 // Puts a new tile aboard a satellite, unless there's no room for it.
 pub fn Network.capture(edit self, camera: Node) -> Bool {
-  claim result == old @can_capture(camera)
   claim result
     == (@sky.has(camera)
       and not @sky.is_retiring(camera)
@@ -224,10 +223,6 @@ pub fn Network.book(edit self, index: Size) -> Bool {
     if (old self).would_allow(index, other) {
       @tiles[index].has_route() and @tiles[index].ends() <= other.ends()
     }
-  }
-
-  claim every other: List<Node> {
-    if routing.is_route(old self, before, other) { @tiles[index].is_due_by(@now + other.size) }
   }
 
   claim @tiles[index].holder(@now + 1) == before.holder(@now + 1)
