@@ -77,7 +77,7 @@ pub fn Album.wants_tiles(self) -> Bool { @journeys.size < 2 * tiles_per_sunset }
 pub fn Album.note_capture(edit self, tile: Size, camera: Node, beat: Beat) {
   require @index_of(tile) == @journeys.size
 
-  @journeys.push(Journey { tile, camera, taken: beat })
+  @journeys.push(Journey { tile, cell: cell_of(tile), camera, taken: beat })
 }
 
 pub fn Album.note_ride(edit self, tile: Size, ride: Ride) {

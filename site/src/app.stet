@@ -64,7 +64,7 @@ task play {
     graphics.resize_to_display(sky)
     graphics.resize_to_display(ground)
     scene.draw(sky, session.world, highlights(), map)
-    panorama.draw(ground, session.world, painting, following.followed?.cell())
+    panorama.draw(ground, session.world, painting, following.followed?.journey.cell)
   }
 }
 

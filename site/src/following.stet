@@ -28,19 +28,18 @@ pub fn keep_up() {
 // Follows the tile that belongs in this cell of the panorama, if it has been taken.
 pub fn pick(column: Int, row: Int) {
   cell = Cell { sunset: session.world.album.sunset, column, row }
-  journey = session.world.album.on_show().first_where(other => album.cell_of(other.tile) == cell)
-    else return
+  journey = session.world.album.journeys.first_where(other => other.cell == cell) else return
   @choice = Choice { tile: journey.tile, keep_until: session.network.now + requested_beats }
 }
 
 // Follows the tile that's this many on in the panorama, row by row, among those that are taken.
 pub fn step(places: Int) {
   cells = session.world.album.on_show()
-    .map(journey => album.cell_of(journey.tile))
+    .map(journey => journey.cell)
     .sorted_by(cell => (cell.row, cell.column))
   if cells.is_empty() { return }
   current =
-    cells.find_where(cell => cell == @followed?.cell()) else (if places > 0 { -1 } else { 0 })
+    cells.find_where(cell => cell == @followed?.journey.cell) else (if places > 0 { -1 } else { 0 })
   next = cells[(current + places).floor_mod(cells.size)]
   pick(next.column, next.row)
 }

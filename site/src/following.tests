@@ -1,5 +1,4 @@
 import test_tabs { css, wait }
-import ./album { cell_of }
 import ./constellations { Constellation }
 import ./fleet
 import ./testing/probe { Probe, place_at }
@@ -66,7 +65,7 @@ test "the keys reach every tile that a tap can, row by row, and go round at the 
   constellation = each(Constellation.all)
   tab.click(constellation.label)
   names = fresh(constellation).album.journeys
-    .sorted_by(journey => (cell_of(journey.tile).row, cell_of(journey.tile).column))
+    .sorted_by(journey => (journey.cell.row, journey.cell.column))
     .map(journey => "Tile {journey.tile + 1}")
   for (key, expected) in [("t", names + [names[0]]), ("shift+t", names.reversed())] {
     for name in expected {

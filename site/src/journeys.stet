@@ -1,4 +1,5 @@
 // What's noted of a tile's way down: the orbits that it has ridden, and its hops between them.
+import ./album { Cell }
 import ./fleet { Node }
 import ./orbits { Beat, Instant, Orbit, moments_per_beat }
 
@@ -25,6 +26,7 @@ pub data Ride { orbit: Orbit, from: Instant, until: Instant }
 // several if the tile's holder has been moved.
 pub data Journey {
   tile: Size,
+  cell: Cell,
   camera: Node,
   taken: Beat,
   hops: List<Hop> = [],

@@ -1,5 +1,4 @@
 // The whole of one tile's way down: its journey so far, and the hops that are booked for it.
-import ./album { Cell }
 import ./fleet { Node }
 import ./journeys { Hop, Journey }
 import ./orbits { Beat }
@@ -25,8 +24,6 @@ pub fn of(world: World, id: Size) -> Story? {
 
   Story { journey, booked, lands }
 }
-
-pub fn Story.cell(self) -> Cell { album.cell_of(@journey.tile) }
 
 pub fn Story.hops(self) -> List<Hop> { @journey.hops + @booked }
 

@@ -1,6 +1,5 @@
 // Undoing, as it's done on the page.
 import test_tabs { BrowserTab, becomes_true, css, open_tab, wait }
-import ./album
 import ./builder
 import ./testing/probe { Probe, polar }
 import ./testing/tabs { figures, forecast, landed, next_contacts, open_still_page, selected }
@@ -136,8 +135,7 @@ test "what landed at a station stays landed when the station is taken away" {
   )
   expect at_meadow.size > 20
   for journey in at_meadow {
-    cell = album.cell_of(journey.tile)
-    color = probe.ground_color(F64(cell.column) + 0.25, F64(cell.row) + 0.25)
+    color = probe.ground_color(F64(journey.cell.column) + 0.25, F64(journey.cell.row) + 0.25)
     expect color.r + color.g + color.b > 90
   }
 }

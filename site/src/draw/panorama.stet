@@ -36,8 +36,7 @@ data Slot { center: Vec2, color: Rgb, age: F32 }
 
 fn Slot.new(journey: Journey, world: World) -> Slot {
   age = if journey.landed is some(beat) { world.beats_since(beat) } else { -1 }
-  cell = album.cell_of(journey.tile)
-  Slot { center: center_of(cell), color: sunset.tile_color(cell), age }
+  Slot { center: center_of(journey.cell), color: sunset.tile_color(journey.cell), age }
 }
 
 // The picture's unit is one tile.

@@ -94,7 +94,7 @@ view Route(told: Story) {
 
 fn tile_name(story: Story, sunset_on_show: Int) -> Text {
   name = "Tile {story.journey.tile % album.tiles_per_sunset + 1}"
-  sunset = story.cell().sunset
+  sunset = story.journey.cell.sunset
   if sunset == sunset_on_show { name } else { "{name} of sunset {sunset + 1}" }
 }
 
